@@ -1,0 +1,46 @@
+import ./page_table { max_pages }
+
+// The shape of a region. A page's position is its number, counted from the start of the region.
+// The pages outside the reserve, which may lie on both sides of it, are called ordinary.
+pub data Layout {
+  page_size: Int = 4096,  // This is in bytes, and the other fields are in pages.
+  pages: Int,
+  reserve_start: Int,
+  reserve_pages: Int,
+}
+
+pub type BadLayout = page_size_below_one | negative_count | too_large | reserve_outside_region
+
+pub BadLayout is Shown {
+  fn text(self) -> Text {
+    match self {
+      :page_size_below_one => "a page needs at least one byte"
+      :negative_count => "a number of pages can't be negative"
+      :too_large => "a region has at most 2^32 pages and 2^48 bytes"
+      :reserve_outside_region => "the reserve has to lie inside the region"
+    }
+  }
+}
+
+// No list can be longer than this.
+const max_bytes = 1 << 48
+
+pub fn Layout.problem(self) -> BadLayout? {
+  if @page_size < 1 {
+    :page_size_below_one
+  } else if @pages < 0 or @reserve_pages < 0 {
+    :negative_count
+  } else if @pages > max_pages or @pages > max_bytes / @page_size {
+    :too_large
+  } else if not 0 <= @reserve_start <= @pages - @reserve_pages {
+    :reserve_outside_region
+  } else {
+    none
+  }
+}
+
+pub fn Layout.reserve_end(self) -> Int { @reserve_start + @reserve_pages }
+
+pub fn Layout.is_reserved(self, position: Int) -> Bool {
+  @reserve_start <= position < @reserve_end()
+}

@@ -1,0 +1,36 @@
+import video_reserve { Handle, Layout, Region }
+
+// Returns a region of four-byte pages, whose reserve comes after its ordinary pages.
+pub fn small_region(ordinary: Size, reserved: Size) -> Region {
+  Region.new(Layout {
+    page_size: 4,
+    pages: ordinary + reserved,
+    reserve_start: ordinary,
+    reserve_pages: reserved,
+  })
+}
+
+// Fills the region with movable pages, and returns their handles by position. Each page holds its
+// position, as label writes it.
+pub fn fill(edit region: Region) -> List<Handle> {
+  var pages = List<Handle>()
+  while region.available() > 0 { pages.push(region.allocate_movable()) }
+  pages.sort_by(page => position_of(region, page))
+  for page in pages { write(edit region, page, label(position_of(region, page))) }
+  pages
+}
+
+pub fn label(number: Int) -> List<u8> { copy "#{number.zero_pad(3)}".bytes }
+
+pub fn position_of(region: Region, page: Handle) -> Size {
+  region.position(page) else panic("the page has been freed")
+}
+
+pub fn write(edit region: Region, page: Handle, contents: [u8]) {
+  edit bytes = region.bytes(page) else panic("the page has been freed")
+  bytes.copy_from(contents)
+}
+
+pub fn read_page(region: Region, page: Handle) -> [u8] {
+  region.bytes(page) else panic("the page has been freed")
+}

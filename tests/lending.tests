@@ -1,0 +1,51 @@
+import video_reserve { Layout, Region }
+import ./helpers { fill, label, position_of, read_page, small_region }
+
+fn layout(page_size: Int, pages: Int, reserve_start: Int, reserve_pages: Int) -> Layout {
+  Layout { page_size, pages, reserve_start, reserve_pages }
+}
+
+test "a layout that makes no sense is refused" {
+  expect Region.new(layout(0, 8, 4, 4)) fails :page_size_below_one
+  expect Region.new(layout(4, -1, 0, 0)) fails :negative_count
+  expect Region.new(layout(4, 8, 4, Int.min_value())) fails :negative_count
+  expect Region.new(layout(1, (1 << 32) + 1, 0, 0)) fails :too_large
+  expect Region.new(layout(Int.max_value(), 2, 0, 0)) fails :too_large
+  expect Region.new(layout(4, 8, each(-1, 5, Int.max_value()), 4)) fails :reserve_outside_region
+  expect Region.new(layout(4, 8, 0, Int.max_value())) fails :reserve_outside_region
+}
+
+test "a region may be empty, have no reserve, or be all reserve" {
+  (ordinary, reserved) = each((0, 0), (3, 0), (0, 3))
+  var region = small_region(ordinary, reserved)
+  expect fill(edit region).size == ordinary + reserved
+  expect region.allocate_movable() fails :short_of(1)
+}
+
+test "the reserve is lent last, and from its end" {
+  var region = Region.new(layout(4, 6, 1, 3)), positions = List<Int>()
+  for _ in 0..6 {
+    page = region.allocate_movable()
+    positions.push(position_of(region, page))
+  }
+
+  expect positions == [0, 4, 5, 3, 2, 1]
+}
+
+test "each page has bytes of its own" {
+  var region = small_region(2, 3)
+  pages = fill(edit region)
+  for position, page in pages { expect read_page(region, page) == label(position) }
+}
+
+test "a freed page's handle doesn't reach the page that takes its place" {
+  var region = small_region(0, 1)
+  first = region.allocate_movable()
+  region.free(first)
+  expect region.bytes(first) is none
+  second = region.allocate_movable()
+  expect second != first and region.position(second) == 0
+  expect region.bytes(first) is none and region.position(first) is none
+  expect region.free(first) fails :already_freed
+  expect region.available() == 0
+}
