@@ -18,13 +18,15 @@ pub type Handle = page_table.Handle
 
 // Why a call did nothing.
 pub type Refusal =
-  | short_of(Size)  // This many more pages would have to be freed first.
+  | short_of(Size)    // This many more pages would have to be freed first.
+  | no_ordinary_page  // Every page outside the reserve is unmovable.
   | already_freed
 
 Refusal is Shown {
   fn text(self) -> Text {
     match self {
       :short_of(pages) => "the region is {pages.with_noun("page")} short"
+      :no_ordinary_page => "no page outside the reserve can make room"
       :already_freed => "the page has been freed"
     }
   }
@@ -58,11 +60,23 @@ pub fn Region.allocate_movable(edit self) -> Handle fails Refusal {
   @check_room(1)
   position = @vacancy()
   @occupancy.occupy(position)
-  @table.insert(position)
+  @table.insert(position, :movable)
+}
+
+// Allocates a page outside the reserve, which stays where it is until it's freed. If all of those
+// are in use, one movable page is copied into the reserve to make room. Its bytes are whatever was
+// there before.
+pub fn Region.allocate_unmovable(edit self) -> Handle fails Refusal {
+  @check_room(1)
+  position = @make_ordinary_room()
+  @occupancy.occupy(position)
+  @occupancy.fix(position)
+  @table.insert(position, :unmovable)
 }
 
 pub fn Region.free(edit self, handle: Handle) fails Refusal {
   page = @table.get(handle) else fail :already_freed
+  if page.kind == :unmovable { @occupancy.loosen(page.position) }
   @occupancy.vacate(page.position)
   @table.remove(page.position)
 }
@@ -84,4 +98,21 @@ fn Region.check_room(self, pages: Size) fails Refusal {
 
 fn Region.vacancy(self) -> Size {
   @occupancy.vacancy() else panic("a position is free for each available page")
+}
+
+// Returns a free position outside the reserve. Some position, anywhere, has to be free.
+fn Region.make_ordinary_room(edit self) -> Size fails Refusal {
+  if @occupancy.ordinary_vacancy() is some(position) { return position }
+  position = @occupancy.ordinary_loose_page() else fail :no_ordinary_page
+  @move(position, @vacancy())
+  position
+}
+
+// Occupancy checks that the page is loose and its destination is free before a byte is copied.
+fn Region.move(edit self, from: Size, to: Size) {
+  @occupancy.occupy(to)
+  @occupancy.vacate(from)
+  @table.move(from, to)
+  page_size = @layout.page_size
+  @memory.copy_items(from * page_size, to * page_size, page_size)
 }

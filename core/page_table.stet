@@ -10,10 +10,12 @@ pub Handle is Shown {
   fn text(self) -> Text { "page {@serial}" }
 }
 
-pub type Page { serial: Int, pub readonly position: u32 }
+pub type Kind = movable | unmovable
+
+pub type Page { serial: Int, pub readonly position: u32, pub readonly kind: Kind }
 
 // Serials start at 1, so no handle matches a vacant slot.
-const vacant = Page { serial: 0, position: 0 }
+const vacant = Page { serial: 0, position: 0, kind: :movable }
 
 // Every list has its full size from the start, so that no later call needs the heap. The slots in
 // use are counted by `size`, and the vacant ones are `vacant_slots[size..]`.
@@ -43,11 +45,11 @@ pub fn PageTable.get(self, handle: Handle) -> edit Page? {
 }
 
 // Records a new page at a position that has none.
-pub fn PageTable.insert(edit self, position: Size) -> Handle {
+pub fn PageTable.insert(edit self, position: Size, kind: Kind) -> Handle {
   slot = @vacant_slots[@size]
   @size += 1
   @last_serial += 1
-  @slots[slot] = Page { serial: @last_serial, position: u32(position) }
+  @slots[slot] = Page { serial: @last_serial, position: u32(position), kind }
   @slot_at[position] = slot
   Handle { slot, serial: @last_serial }
 }
@@ -58,4 +60,11 @@ pub fn PageTable.remove(edit self, position: Size) {
   @slots[slot] = vacant
   @size -= 1
   @vacant_slots[@size] = slot
+}
+
+// Records that the page at `from` is now at `to`, which had none.
+pub fn PageTable.move(edit self, from: Size, to: Size) {
+  slot = @slot_at[from]
+  @slots[slot].position = u32(to)
+  @slot_at[to] = slot
 }

@@ -1,0 +1,25 @@
+import ./helpers { fill, label, read_page, small_region }
+
+test "an unmovable page is refused while only the reserve has room" {
+  var region = small_region(2, 5)
+  first = region.allocate_unmovable()
+  second = region.allocate_unmovable()
+  expect region.position(first) == 0 and region.position(second) == 1
+  expect region.allocate_unmovable() fails :no_ordinary_page
+  expect region.available() == 5
+
+  region.free(first)
+  third = region.allocate_unmovable()
+  expect region.position(third) == 0
+}
+
+test "a movable page goes into the reserve to make room for an unmovable one" {
+  var region = small_region(2, 2)
+  pages = fill(edit region)
+  expect region.allocate_unmovable() fails :short_of(1)
+
+  region.free(pages[2])
+  unmovable = region.allocate_unmovable()
+  expect region.position(unmovable) == 0
+  expect region.position(pages[0]) == 2 and read_page(region, pages[0]) == label(0)
+}
