@@ -16,10 +16,14 @@ pub type BadLayout = layouts.BadLayout
 // region that it came from.
 pub type Handle = page_table.Handle
 
+// Holds a page at its position until it's given to `unpin`. A pin that's dropped holds it for good.
+pub unique type Pin { pub readonly page: Handle, pub readonly position: Size }
+
 // Why a call did nothing.
 pub type Refusal =
   | short_of(Size)    // This many more pages would have to be freed first.
-  | no_ordinary_page  // Every page outside the reserve is unmovable.
+  | no_ordinary_page  // Every page outside the reserve is unmovable or pinned.
+  | pinned            // The page would have to be freed or moved, and a pin holds it.
   | already_freed
 
 Refusal is Shown {
@@ -27,6 +31,7 @@ Refusal is Shown {
     match self {
       :short_of(pages) => "the region is {pages.with_noun("page")} short"
       :no_ordinary_page => "no page outside the reserve can make room"
+      :pinned => "the page is pinned"
       :already_freed => "the page has been freed"
     }
   }
@@ -76,6 +81,7 @@ pub fn Region.allocate_unmovable(edit self) -> Handle fails Refusal {
 
 pub fn Region.free(edit self, handle: Handle) fails Refusal {
   page = @table.get(handle) else fail :already_freed
+  if page.pins > 0 { fail :pinned }
   if page.kind == :unmovable { @occupancy.loosen(page.position) }
   @occupancy.vacate(page.position)
   @table.remove(page.position)
@@ -91,6 +97,34 @@ pub fn Region.bytes(self, handle: Handle) -> edit [u8]? {
 // Returns where the page is now, in pages from the start of the region, or none if it has been
 // freed.
 pub fn Region.position(self, handle: Handle) -> Size? { Int((try @table.get(handle)).position) }
+
+// Pins a page where it is, for a short job such as one transfer to a device. It never copies, so a
+// borrower stays in the reserve, and keeps its span from clearing until it's unpinned.
+pub fn Region.pin(edit self, handle: Handle) -> Pin fails Refusal {
+  edit page = @table.get(handle) else fail :already_freed
+  if page.pins == 0 and page.kind == :movable { @occupancy.fix(page.position) }
+  page.pins += 1
+  Pin { page: handle, position: page.position }
+}
+
+// Pins a page outside the reserve, for as long as you like. A borrower is moved out first, which
+// may send one other movable page into the reserve. That's refused while the borrower is pinned.
+pub fn Region.pin_long_term(edit self, handle: Handle) -> Pin fails Refusal {
+  page = @table.get(handle) else fail :already_freed
+  if @layout.is_reserved(page.position) {
+    if page.pins > 0 { fail :pinned }
+    @move_out_of_reserve(page.position)
+  }
+
+  @pin(handle)
+}
+
+// Ends a pin of either kind. The page may move again once its last pin has ended.
+pub fn Region.unpin(edit self, take pin: Pin) {
+  edit page = @table.get(pin.page) else panic("the pin is from another region")
+  page.pins -= 1
+  if page.pins == 0 and page.kind == :movable { @occupancy.loosen(page.position) }
+}
 
 fn Region.check_room(self, pages: Size) fails Refusal {
   if pages > @available() { fail :short_of(pages - @available()) }
@@ -108,6 +142,14 @@ fn Region.make_ordinary_room(edit self) -> Size fails Refusal {
   position
 }
 
+fn Region.move_out_of_reserve(edit self, position: Size) fails Refusal {
+  if @occupancy.vacancy() is none {
+    @exchange(position, @occupancy.ordinary_loose_page() else fail :no_ordinary_page)
+  } else {
+    @move(position, @make_ordinary_room())
+  }
+}
+
 // Occupancy checks that the page is loose and its destination is free before a byte is copied.
 fn Region.move(edit self, from: Size, to: Size) {
   @occupancy.occupy(to)
@@ -115,4 +157,19 @@ fn Region.move(edit self, from: Size, to: Size) {
   @table.move(from, to)
   page_size = @layout.page_size
   @memory.copy_items(from * page_size, to * page_size, page_size)
+}
+
+// Makes two loose pages change places, which needs no free position.
+fn Region.exchange(edit self, a: Size, b: Size) {
+  @table.exchange(a, b)
+  page_size = @layout.page_size
+  @memory.edit_split(max(a, b) * page_size, (edit before, edit after) => {
+    swap_bytes(edit before.chunk(min(a, b), page_size), edit after.chunk(0, page_size))
+  })
+}
+
+fn swap_bytes(edit a: [u8], edit b: [u8]) {
+  require a.size == b.size
+
+  for at in 0..a.size { swap(edit a[at], edit b[at]) }
 }

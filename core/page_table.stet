@@ -12,7 +12,12 @@ pub Handle is Shown {
 
 pub type Kind = movable | unmovable
 
-pub type Page { serial: Int, pub readonly position: u32, pub readonly kind: Kind }
+pub type Page {
+  serial: Int,
+  pub readonly position: u32,
+  pub readonly kind: Kind,
+  pub pins: Size = 0,
+}
 
 // Serials start at 1, so no handle matches a vacant slot.
 const vacant = Page { serial: 0, position: 0, kind: :movable }
@@ -67,4 +72,11 @@ pub fn PageTable.move(edit self, from: Size, to: Size) {
   slot = @slot_at[from]
   @slots[slot].position = u32(to)
   @slot_at[to] = slot
+}
+
+// Records that the pages at two positions have changed places.
+pub fn PageTable.exchange(edit self, a: Size, b: Size) {
+  @slot_at.swap(a, b)
+  @slots[@slot_at[a]].position = u32(a)
+  @slots[@slot_at[b]].position = u32(b)
 }
