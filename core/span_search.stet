@@ -1,0 +1,76 @@
+// Finds the aligned span that's cheapest to clear, by sliding a window 64 positions at a time.
+import ./bit_tree { BitTree, bits_below }
+
+pub type Count = Int where it >= 1
+
+// The pages in a span. Costs are ordered by `fixed` first, since no amount of copying clears those.
+pub data Cost { fixed: Int, loose: Int }
+
+pub Cost is Ordered
+
+pub data Candidate { start: Size, cost: Cost }
+
+// Returns the cheapest span of that many pages inside from..to, or none if none fits. Of several
+// that cost the same, it returns the first.
+pub fn cheapest(
+  fixed: BitTree,
+  loose: BitTree,
+  from: Size,
+  to: Size,
+  pages: Count,
+  alignment: Count,
+) -> Candidate? {
+  first = from.round_up(alignment)
+  last = to - pages
+  if first > last { return none }
+
+  var fixed_window = Window.new(fixed, first, pages), loose_window = Window.new(loose, first, pages)
+  var best = Candidate {
+    start: first,
+    cost: Cost { fixed: fixed_window.count, loose: loose_window.count },
+  }
+
+  for block in first..=last by 64 {
+    // Most blocks can't beat the best so far, and their spans needn't be tried one by one.
+    if Cost { fixed: fixed_window.least_count(), loose: loose_window.least_count() } < best.cost {
+      for start in block.round_up(alignment)..=min(block + 63, last) by alignment {
+        cost = Cost {
+          fixed: fixed_window.count_after(start - block),
+          loose: loose_window.count_after(start - block),
+        }
+
+        if cost < best.cost { best = Candidate { start, cost } }
+      }
+    }
+
+    fixed_window.slide_to(fixed, block + 64, pages)
+    loose_window.slide_to(loose, block + 64, pages)
+  }
+
+  best
+}
+
+// How many of a set's members are in a window, and which will leave and enter it over its next 64
+// moves.
+type Window { count: Int, leaving: u64, entering: u64 }
+
+fn Window.new(members: BitTree, start: Size, width: Size) -> Window {
+  Window.with_count(members, start, width, members.count_in(start, start + width))
+}
+
+fn Window.with_count(members: BitTree, start: Size, width: Size, count: Int) -> Window {
+  Window { count, leaving: members.bits_from(start), entering: members.bits_from(start + width) }
+}
+
+// The new start has to be 64 past the old one.
+fn Window.slide_to(edit self, members: BitTree, start: Size, width: Size) {
+  self = Window.with_count(members, start, width, @count_after(64))
+}
+
+fn Window.count_after(self, moves: Int) -> Int {
+  passed = bits_below(moves)
+  @count - (@leaving & passed).count_ones() + (@entering & passed).count_ones()
+}
+
+// The count can't fall below this in 64 moves, as it falls only if one leaves while none enters.
+fn Window.least_count(self) -> Int { @count - (@leaving & ~@entering).count_ones() }
