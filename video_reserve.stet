@@ -72,8 +72,9 @@ pub fn Region.allocate_movable(edit self) -> Handle fails Refusal {
 // are in use, one movable page is copied into the reserve to make room. Its bytes are whatever was
 // there before.
 pub fn Region.allocate_unmovable(edit self) -> Handle fails Refusal {
+  position = @occupancy.ordinary_position() else fail :no_ordinary_page
   @check_room(1)
-  position = @make_ordinary_room()
+  if not @occupancy.is_free(position) { @move(position, @vacancy()) }
   @occupancy.occupy(position)
   @occupancy.fix(position)
   @table.insert(position, :unmovable)
@@ -134,19 +135,15 @@ fn Region.vacancy(self) -> Size {
   @occupancy.vacancy() else panic("a position is free for each available page")
 }
 
-// Returns a free position outside the reserve. Some position, anywhere, has to be free.
-fn Region.make_ordinary_room(edit self) -> Size fails Refusal {
-  if @occupancy.ordinary_vacancy() is some(position) { return position }
-  position = @occupancy.ordinary_loose_page() else fail :no_ordinary_page
-  @move(position, @vacancy())
-  position
-}
-
-fn Region.move_out_of_reserve(edit self, position: Size) fails Refusal {
-  if @occupancy.vacancy() is none {
-    @exchange(position, @occupancy.ordinary_loose_page() else fail :no_ordinary_page)
+fn Region.move_out_of_reserve(edit self, from: Size) fails Refusal {
+  to = @occupancy.ordinary_position() else fail :no_ordinary_page
+  if @occupancy.is_free(to) {
+    @move(from, to)
+  } else if @occupancy.vacancy() is some(vacancy) {
+    @move(to, vacancy)
+    @move(from, to)
   } else {
-    @move(position, @make_ordinary_room())
+    @exchange(from, to)
   }
 }
 

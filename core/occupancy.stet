@@ -18,12 +18,15 @@ pub fn Occupancy.new(layout: Layout) -> Occupancy {
 
 // Returns the best free position for a movable page. The reserve is lent only once the ordinary
 // pages have run out, and from its end, which leaves its start cheap to clear.
-pub fn Occupancy.vacancy(self) -> Size? { @ordinary_vacancy() else @free.last() }
+pub fn Occupancy.vacancy(self) -> Size? { @first_ordinary(@free) else @free.last() }
 
-pub fn Occupancy.ordinary_vacancy(self) -> Size? { @first_ordinary(@free) }
+// Returns the best position for a page that can't be in the reserve. That's a free one if there is
+// one, and otherwise one whose page could move away.
+pub fn Occupancy.ordinary_position(self) -> Size? {
+  @first_ordinary(@free) else @first_ordinary(@loose)
+}
 
-// Returns an ordinary position whose page could move away to make room.
-pub fn Occupancy.ordinary_loose_page(self) -> Size? { @first_ordinary(@loose) }
+pub fn Occupancy.is_free(self, position: Size) -> Bool { @free.has(position) }
 
 fn Occupancy.first_ordinary(self, positions: BitTree) -> Size? {
   first = try positions.first_from(0)

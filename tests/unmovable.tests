@@ -23,3 +23,10 @@ test "a movable page goes into the reserve to make room for an unmovable one" {
   expect region.position(unmovable) == 0
   expect region.position(pages[0]) == 2 and read_page(region, pages[0]) == label(0)
 }
+
+test "the caller isn't told to free a page when that wouldn't help" {
+  var region = small_region(1, 1)
+  _ = region.allocate_unmovable()
+  _ = region.allocate_movable()
+  expect region.allocate_unmovable() fails :no_ordinary_page
+}
