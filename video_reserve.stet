@@ -6,6 +6,7 @@ pub module
 import ./core/layout as layouts
 import ./core/occupancy { Occupancy }
 import ./core/page_table { PageTable }
+import ./core/span_search
 
 // The shape of a region, as in `Layout { pages: 1024, reserve_start: 768, reserve_pages: 256 }`.
 // Its `page_size` is 4096 bytes unless you give another.
@@ -19,11 +20,18 @@ pub type Handle = page_table.Handle
 // Holds a page at its position until it's given to `unpin`. A pin that's dropped holds it for good.
 pub unique type Pin { pub readonly page: Handle, pub readonly position: Size }
 
+// Keeps a part of the reserve for playback until it's given to `release`. Both fields are in pages.
+pub unique type Span { pub readonly start: Size, pub readonly pages: Size }
+
+// A number of pages that's at least 1.
+pub type Count = span_search.Count
+
 // Why a call did nothing.
 pub type Refusal =
   | short_of(Size)    // This many more pages would have to be freed first.
   | no_ordinary_page  // Every page outside the reserve is unmovable or pinned.
   | pinned            // The page would have to be freed or moved, and a pin holds it.
+  | no_span           // No such span fits in the reserve beside those that are already held.
   | already_freed
 
 Refusal is Shown {
@@ -32,6 +40,7 @@ Refusal is Shown {
       :short_of(pages) => "the region is {pages.with_noun("page")} short"
       :no_ordinary_page => "no page outside the reserve can make room"
       :pinned => "the page is pinned"
+      :no_span => "no span of that size and alignment fits in the reserve"
       :already_freed => "the page has been freed"
     }
   }
@@ -56,8 +65,9 @@ pub fn Region.new(layout: Layout) -> Region fails BadLayout {
   }
 }
 
-// Returns how many more pages can be allocated.
-pub fn Region.available(self) -> Size { @layout.pages - @table.size }
+// Returns how many more pages can be allocated. A borrower in a span counts twice, since a free
+// page is kept for it to move to.
+pub fn Region.available(self) -> Size { @layout.pages - @table.size - @occupancy.closed_pages }
 
 // Allocates a page that may borrow from the reserve, and that moves when it has to. Its bytes are
 // whatever was there before.
@@ -127,6 +137,27 @@ pub fn Region.unpin(edit self, take pin: Pin) {
   if page.pins == 0 and page.kind == :movable { @occupancy.loosen(page.position) }
 }
 
+// Chooses a span of the reserve whose start is a multiple of `alignment`, and closes it to new
+// borrowers. It has the fewest pinned pages, and of those, the fewest pages to copy. Nothing is
+// copied yet, but room is kept for all of its borrowers.
+pub fn Region.begin_clearing(edit self, pages: Count, alignment: Count = 1) -> Span fails Refusal {
+  chosen = @occupancy.cheapest_span(pages, alignment) else fail :no_span
+  @check_room(pages)
+  @occupancy.close(chosen, pages)
+  Span { start: chosen.start, pages }
+}
+
+// Returns the span's own bytes, to read or change in place, or none while it still has a borrower.
+// They start as whatever was there before.
+pub fn Region.buffer(self, span: Span) -> edit [u8]? {
+  closed = @occupancy.span_at(span.start)
+  if closed.borrowers > 0 { return none }
+  @memory[closed.start * @layout.page_size..closed.end * @layout.page_size]
+}
+
+// Lends a span out again, whether playback has ended or was called off before the span was clear.
+pub fn Region.release(edit self, take span: Span) { @occupancy.reopen(span.start) }
+
 fn Region.check_room(self, pages: Size) fails Refusal {
   if pages > @available() { fail :short_of(pages - @available()) }
 }
@@ -143,6 +174,7 @@ fn Region.move_out_of_reserve(edit self, from: Size) fails Refusal {
     @move(to, vacancy)
     @move(from, to)
   } else {
+    // A free page is kept for each borrower in a closed span, so this one isn't in such a span.
     @exchange(from, to)
   }
 }

@@ -20,6 +20,18 @@ pub fn fill(edit region: Region) -> List<Handle> {
   pages
 }
 
+// Returns a region whose reserve has a borrower at each o of the picture, and whose ordinary pages
+// are free. The handles are by position, and include those that were freed.
+pub fn lent_region(ordinary: Size, picture: Str) -> (Region, List<Handle>) {
+  var region = small_region(ordinary, picture.size)
+  pages = fill(edit region)
+  for position, page in pages {
+    if position < ordinary or picture[position - ordinary] != 'o' { region.free(page) }
+  }
+
+  (region, pages)
+}
+
 pub fn label(number: Int) -> List<u8> { copy "#{number.zero_pad(3)}".bytes }
 
 pub fn position_of(region: Region, page: Handle) -> Size {
