@@ -4,7 +4,7 @@
 pub module
 
 import ./core/layout as layouts
-import ./core/occupancy { Occupancy }
+import ./core/occupancy { ClosedSpan, Occupancy }
 import ./core/page_table { PageTable }
 import ./core/span_search
 
@@ -23,8 +23,19 @@ pub unique type Pin { pub readonly page: Handle, pub readonly position: Size }
 // Keeps a part of the reserve for playback until it's given to `release`. Both fields are in pages.
 pub unique type Span { pub readonly start: Size, pub readonly pages: Size }
 
+// What a step did: how many pages it copied, and how many borrowers are still in the span.
+pub data Progress { copied: Size, remaining: Size, status: Status }
+
+pub type Status =
+  | cleared          // The span's buffer is ready.
+  | under_way        // The budget ran out, and another step can copy more.
+  | blocked(Handle)  // Only pinned pages are left, and this is the first of them.
+
 // A number of pages that's at least 1.
 pub type Count = span_search.Count
+
+// The most pages that one step may copy.
+pub type Budget = Int where it >= 0
 
 // Why a call did nothing.
 pub type Refusal =
@@ -147,6 +158,25 @@ pub fn Region.begin_clearing(edit self, pages: Count, alignment: Count = 1) -> S
   Span { start: chosen.start, pages }
 }
 
+// Moves up to `budget` borrowers out of the span, passing over those that are pinned. Its time
+// depends on the budget and not on the span's size. With a budget of 0, it only reports.
+pub fn Region.step(edit self, span: Span, budget: Budget) -> Progress {
+  closed = @occupancy.span_at(span.start)
+  var copied: Size = 0
+  while copied < budget and @occupancy.first_loose_in(closed) is some(position) {
+    @move(position, @vacancy())
+    copied += 1
+  }
+
+  Progress { copied, remaining: closed.borrowers - copied, status: @status(closed) }
+}
+
+fn Region.status(self, span: ClosedSpan) -> Status {
+  if @occupancy.first_loose_in(span) is not none { return :under_way }
+  pinned = @occupancy.first_fixed_in(span) else return :cleared
+  :blocked(@table.handle_at(pinned))
+}
+
 // Returns the span's own bytes, to read or change in place, or none while it still has a borrower.
 // They start as whatever was there before.
 pub fn Region.buffer(self, span: Span) -> edit [u8]? {
@@ -163,7 +193,8 @@ fn Region.check_room(self, pages: Size) fails Refusal {
 }
 
 fn Region.vacancy(self) -> Size {
-  @occupancy.vacancy() else panic("a position is free for each available page")
+  @occupancy.vacancy()
+    else panic("a position is free for each available page and each borrower in a span")
 }
 
 fn Region.move_out_of_reserve(edit self, from: Size) fails Refusal {

@@ -105,6 +105,15 @@ pub fn Occupancy.reopen(edit self, start: Size) {
 
 pub fn Occupancy.span_at(self, start: Size) -> ClosedSpan { @spans[@index_of_span(start)] }
 
+pub fn Occupancy.first_loose_in(self, span: ClosedSpan) -> Size? { first_in(@loose, span) }
+
+pub fn Occupancy.first_fixed_in(self, span: ClosedSpan) -> Size? { first_in(@fixed, span) }
+
+fn first_in(positions: BitTree, span: ClosedSpan) -> Size? {
+  first = try positions.first_from(span.start)
+  if first < span.end { first } else { none }
+}
+
 fn Occupancy.index_of_span(self, start: Size) -> Size {
   @find_span(start) else panic("the span is from another region")
 }

@@ -49,6 +49,12 @@ pub fn PageTable.get(self, handle: Handle) -> edit Page? {
   if page.serial == handle.serial { page } else { none }
 }
 
+// Returns the handle of the page at a position that has one.
+pub fn PageTable.handle_at(self, position: Size) -> Handle {
+  slot = @slot_at[position]
+  Handle { slot, serial: @slots[slot].serial }
+}
+
 // Records a new page at a position that has none.
 pub fn PageTable.insert(edit self, position: Size, kind: Kind) -> Handle {
   slot = @vacant_slots[@size]
