@@ -1,0 +1,159 @@
+// Compares a region with a plain version, which keeps no counts or indexes and searches every time.
+import random
+import video_reserve { Layout, Refusal, Region }
+import ./session { Action, Outcome, Report, Session, opening, random_layout }
+
+data Range { start: Int, end: Int }
+
+data Model {
+  layout: Layout,
+  cells: List<Int?>,  // This has the number of the page at each position.
+  allocated: Int = 0,
+  unmovable: List<Int> = [],
+  pinned: List<Int> = [],  // This has a page's number for each pin.
+  spans: List<Range> = [],
+}
+
+fn Model.position(self, page: Int) -> Int { @cells.find(page) else fail Refusal.already_freed }
+
+fn Model.in_reserve(self, at: Int) -> Bool {
+  @layout.reserve_start <= at < @layout.reserve_start + @layout.reserve_pages
+}
+
+fn Model.in_span(self, at: Int) -> Bool { @spans.any(span => span.start <= at < span.end) }
+
+fn Model.is_free(self, at: Int) -> Bool { @cells[at] is none and not @in_span(at) }
+
+fn Model.can_move(self, at: Int) -> Bool {
+  @cells[at] is some(page) and not @pinned.has(page) and not @unmovable.has(page)
+}
+
+fn Model.positions(self, matches: fn(Int) -> Bool) -> List<Int> {
+  List.filled_by(@cells.size, at => at).filter(at => matches(at))
+}
+
+fn Model.pages_in(self, span: Range) -> List<Int> {
+  @cells[span.start..span.end].filter_map(cell => cell)
+}
+
+fn Model.available(self) -> Int {
+  @positions(at => @is_free(at)).size - @spans.sum(span => @pages_in(span).size)
+}
+
+fn Model.need(self, pages: Int) {
+  if @available() < pages { fail Refusal.short_of(pages - @available()) }
+}
+
+fn Model.vacancy(self) -> Int? {
+  free = @positions(at => @is_free(at))
+  free.first_where(at => not @in_reserve(at)) else free.last()
+}
+
+fn Model.ordinary_position(self) -> Int {
+  ordinary = @positions(at => not @in_reserve(at))
+  if ordinary.first_where(at => @is_free(at)) is some(at) { return at }
+  ordinary.first_where(at => @can_move(at)) else fail Refusal.no_ordinary_page
+}
+
+fn Model.move_away(edit self, at: Int) {
+  if @cells[at] is not none and @vacancy() is some(to) { @cells.swap(at, to) }
+}
+
+fn Model.add_page(edit self, at: Int) {
+  @cells[at] = @allocated
+  @allocated += 1
+}
+
+fn Model.begin_clearing(edit self, pages: Int, alignment: Int) -> Int {
+  starts = @positions(start => {
+    start % alignment == 0
+      and pages.all_below(k => @in_reserve(start + k) and not @in_span(start + k))
+  })
+
+  start = starts.min_by(start => {
+    inside = @pages_in(Range { start, end: start + pages })
+    (inside.count(page => @pinned.has(page)), inside.size, start)
+  }) else fail Refusal.no_span
+
+  @need(pages)
+  @spans.push(Range { start, end: start + pages })
+  start
+}
+
+fn Model.step(edit self, span: Range, budget: Int) -> Report {
+  movable = @positions(at => span.start <= at < span.end and @can_move(at))
+  for at in movable.first_items(budget) { @move_away(at) }
+  left = @pages_in(span)
+  Report {
+    copied: min(budget, movable.size),
+    remaining: left.size,
+    is_cleared: left.is_empty(),
+    blocker: if left.all(page => @pinned.has(page)) { left.first() } else { none },
+  }
+}
+
+fn Model.perform(edit self, action: Action) -> Outcome {
+  match action {
+    :allocate_movable => {
+      @need(1)
+      @add_page(@vacancy() else panic("there's room"))
+    }
+    :allocate_unmovable => {
+      at = @ordinary_position()
+      @need(1)
+      @move_away(at)
+      @unmovable.push(@allocated)
+      @add_page(at)
+    }
+    :free(page) => {
+      at = @position(page)
+      if @pinned.has(page) { fail Refusal.pinned }
+      @cells[at] = none
+    }
+    :pin(page) => {
+      at = @position(page)
+      @pinned.push(page)
+      return :placed(at)
+    }
+    :pin_long_term(page) => {
+      if @in_reserve(@position(page)) {
+        if @pinned.has(page) { fail Refusal.pinned }
+        to = @ordinary_position()
+        @move_away(to)
+        @cells.swap(@position(page), to)
+      }
+
+      return @perform(:pin(page))
+    }
+    :unpin(index) => _ = @pinned.remove(index)
+    :begin_clearing(pages, alignment) => return :placed(@begin_clearing(pages, alignment))
+    :step(index, budget) => return :stepped(@step(@spans[index], budget))
+    :release(index) => _ = @spans.remove(index)
+  }
+
+  :done
+}
+
+fn compare(edit session: Session, edit model: Model, action: Action) {
+  expected = model.perform(action) catch refusal { :refused(refusal) }
+  expect session.perform(action) == expected
+  expect session.region.available() == model.available()
+
+  var positions = List<Int?>.filled(model.allocated, none)
+  for at, cell in model.cells {
+    if cell is some(page) { positions[page] = at }
+  }
+
+  expect session.positions() == positions
+}
+
+test "every answer and every position is the plain version's" (seed: u32) {
+  var rng = random.new(seed)
+  layout = random_layout(edit rng)
+  var session = Session { region: Region.new(layout) }
+  var model = Model { layout, cells: List<Int?>.filled(layout.pages, none) }
+  for action in opening(layout) { compare(edit session, edit model, action) }
+  for _ in 0..200 {
+    compare(edit session, edit model, session.random_action(edit rng))
+  }
+}

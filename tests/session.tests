@@ -1,0 +1,112 @@
+// Drives a region with random calls, for the tests that watch what happens.
+import random { Rng }
+import video_reserve { Handle, Layout, Pin, Refusal, Region, Span }
+
+// Pages are numbered in the order they were allocated. Pins and spans are picked by their index
+// among those that are still held.
+pub type Action =
+  | allocate_movable
+  | allocate_unmovable
+  | free(Int)
+  | pin(Int)
+  | pin_long_term(Int)
+  | unpin(Int)
+  | begin_clearing(Int, Int)  // These are the size and the alignment.
+  | step(Int, Int)            // These are the span and the budget.
+  | release(Int)
+
+pub type Outcome = done | refused(Refusal) | placed(Int) | stepped(Report)
+
+// A step's Progress, with a page's number in place of its handle.
+pub data Report { copied: Int, remaining: Int, is_cleared: Bool, blocker: Int? }
+
+pub data Session {
+  region: Region,
+  handles: List<Handle> = [],
+  pins: List<Pin> = [],
+  spans: List<Span> = [],
+}
+
+// Most regions are tiny, so that they're often full, and some cross several words of a bit set.
+pub fn random_layout(edit rng: Rng) -> Layout {
+  pages = rng.between(1, [6, 12, 24, 160][rng.below(4)])
+  reserve_pages = rng.between(pages / 4, pages)
+  Layout {
+    page_size: rng.between(4, 9),
+    pages,
+    reserve_start: rng.between(0, pages - reserve_pages),
+    reserve_pages,
+  }
+}
+
+// Returns calls that fill a region, so that a session starts with the reserve lent.
+pub fn opening(layout: Layout) -> List<Action> {
+  List.filled(layout.pages, Action.allocate_movable)
+}
+
+pub fn Session.random_action(self, edit rng: Rng) -> Action {
+  match rng.below(20) {
+    0..=4 => :free(@random_page(edit rng))
+    5..=6 => :pin(@random_page(edit rng))
+    7 => :pin_long_term(@random_page(edit rng))
+    8..=10 if @pins.size > 0 => :unpin(rng.below(@pins.size))
+    11..=12 =>
+      :begin_clearing(rng.between(1, @region.layout.reserve_pages / 3 + 1), rng.between(1, 4))
+    13..=15 if @spans.size > 0 => :step(rng.below(@spans.size), rng.below(4))
+    16 if @spans.size > 0 => :release(rng.below(@spans.size))
+    17 => :allocate_unmovable
+    else => :allocate_movable
+  }
+}
+
+// Picks a page that's usually still there, and sometimes has been freed.
+fn Session.random_page(self, edit rng: Rng) -> Int {
+  for _ in 0..8 {
+    page = rng.below(@handles.size)
+    if @region.position(@handles[page]) is not none { return page }
+  }
+
+  rng.below(@handles.size)
+}
+
+pub fn Session.perform(edit self, action: Action) -> Outcome {
+  @call(action) catch refusal { :refused(refusal) }
+}
+
+fn Session.call(edit self, action: Action) -> Outcome {
+  match action {
+    :allocate_movable => @handles.push(@region.allocate_movable())
+    :allocate_unmovable => @handles.push(@region.allocate_unmovable())
+    :free(page) => @region.free(@handles[page])
+    :pin(page) => return @keep_pin(@region.pin(@handles[page]))
+    :pin_long_term(page) => return @keep_pin(@region.pin_long_term(@handles[page]))
+    :unpin(index) => @region.unpin(@pins.remove(index))
+    :begin_clearing(pages, alignment) => {
+      @spans.push(@region.begin_clearing(pages, alignment))
+      return :placed(@spans[@spans.size - 1].start)
+    }
+    :step(index, budget) => return :stepped(@step(index, budget))
+    :release(index) => @region.release(@spans.remove(index))
+  }
+
+  :done
+}
+
+fn Session.keep_pin(edit self, take pin: Pin) -> Outcome {
+  position = pin.position
+  @pins.push(pin)
+  :placed(position)
+}
+
+fn Session.step(edit self, index: Int, budget: Int) -> Report {
+  progress = @region.step(@spans[index], budget)
+  Report {
+    copied: progress.copied,
+    remaining: progress.remaining,
+    is_cleared: progress.status == :cleared,
+    blocker: if progress.status is :blocked(handle) { @handles.find(handle) } else { none },
+  }
+}
+
+// Returns where each page is, by its number.
+pub fn Session.positions(self) -> List<Int?> { @handles.map(handle => @region.position(handle)) }
