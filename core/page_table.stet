@@ -7,7 +7,7 @@ pub type Handle { slot: u32, serial: Int }
 pub Handle is Equal
 
 pub Handle is Shown {
-  fn text(self) -> Text { "page {@serial}" }
+  fn text(self) -> Text { "handle {@serial}" }
 }
 
 pub type Kind = movable | unmovable
