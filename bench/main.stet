@@ -1,0 +1,84 @@
+// Times each call on a television-sized region: 2 GiB, of which 512 MiB is the reserve.
+import random { Rng }
+import video_reserve { Handle, Layout, Region }
+
+const layout = Layout { pages: 524_288, reserve_start: 393_216, reserve_pages: 131_072 }
+const frame_pages = (3840 * 2160 * 3).ceil_div(4096)  // This is one 4K frame of 10 bits, in P010.
+const budget = 256
+const rounds = 2_000_000
+
+fn timed<E>(name: Str, calls: Int, work: fn() fails E) fails E {
+  start = Clock.monotonic()
+  work()
+  elapsed = Clock.monotonic() - start
+  Console.print(
+    "{name.pad_end(44)} {(elapsed.float_seconds() * 1e9 / F64(calls)).to_fixed(0).pad_start(9)} ns"
+  )
+}
+
+// Uses pages at random from the given ones. With all of them, cache misses take most of the time.
+fn time_page_calls(edit region: Region, edit pages: [Handle], edit rng: Rng) {
+  timed("free and allocate, among {pages.size} pages", rounds, () => {
+    for _ in 0..rounds {
+      index = rng.below(pages.size)
+      region.free(pages[index])
+      pages[index] = region.allocate_movable()
+    }
+  })
+
+  timed("pin and unpin, among {pages.size} pages", rounds, () => {
+    for _ in 0..rounds {
+      pin = region.pin(pages[rng.below(pages.size)])
+      region.unpin(pin)
+    }
+  })
+}
+
+fn time_search(edit region: Region, alignment: Int) {
+  timed("choose and release a span aligned to {alignment}", 200, () => {
+    for _ in 0..200 {
+      span = region.begin_clearing(frame_pages, alignment)
+      region.release(span)
+    }
+  })
+}
+
+fn time_clearing(edit region: Region) {
+  span = region.begin_clearing(16 * frame_pages, 256)
+  var steps = List<Duration>(), copied = 0
+  loop {
+    start = Clock.monotonic()
+    progress = region.step(span, budget)
+    steps.push(Clock.monotonic() - start)
+    copied += progress.copied
+    if progress.status == :cleared { break }
+  }
+
+  steps.sort()
+  Console.print("clearing 16 frames copied {copied} pages, in {steps.size} steps of {budget}")
+  Console.print(
+    "the median step took {steps[steps.size / 2]}, and the longest {steps[steps.size - 1]}"
+  )
+  region.release(span)
+}
+
+fn main() {
+  var region = Region.new(layout), rng = random.new(1), pages = List<Handle>()
+  pages.reserve(layout.pages)
+  timed("allocate, until the region is full", layout.pages, () => {
+    for _ in 0..layout.pages { pages.push(region.allocate_movable()) }
+  })
+
+  // Touching each page keeps the system's page faults out of the later times.
+  for page in pages {
+    if edit region.bytes(page) is some(bytes) { bytes.fill(1) }
+  }
+
+  time_page_calls(edit region, edit pages[layout.pages - 1024..], edit rng)
+  time_page_calls(edit region, edit pages, edit rng)
+
+  rng.shuffle(edit pages)
+  for page in pages.split_off(layout.pages * 3 / 4) { region.free(page) }
+  for alignment in [1, 256] { time_search(edit region, alignment) }
+  time_clearing(edit region)
+}
