@@ -83,6 +83,8 @@ pub fn Region.available(self) -> Size { @layout.pages - @table.size - @occupancy
 // Allocates a page that may borrow from the reserve, and that moves when it has to. Its bytes are
 // whatever was there before.
 pub fn Region.allocate_movable(edit self) -> Handle fails Refusal {
+  claim never allocates
+
   @check_room(1)
   position = @vacancy()
   @occupancy.occupy(position)
@@ -93,6 +95,8 @@ pub fn Region.allocate_movable(edit self) -> Handle fails Refusal {
 // are in use, one movable page is copied into the reserve to make room. Its bytes are whatever was
 // there before.
 pub fn Region.allocate_unmovable(edit self) -> Handle fails Refusal {
+  claim never allocates
+
   position = @occupancy.ordinary_position() else fail :no_ordinary_page
   @check_room(1)
   if not @occupancy.is_free(position) { @move(position, @vacancy()) }
@@ -102,6 +106,8 @@ pub fn Region.allocate_unmovable(edit self) -> Handle fails Refusal {
 }
 
 pub fn Region.free(edit self, handle: Handle) fails Refusal {
+  claim never allocates
+
   page = @table.get(handle) else fail :already_freed
   if page.pins > 0 { fail :pinned }
   if page.kind == :unmovable { @occupancy.loosen(page.position) }
@@ -123,6 +129,8 @@ pub fn Region.position(self, handle: Handle) -> Size? { Int((try @table.get(hand
 // Pins a page where it is, for a short job such as one transfer to a device. It never copies, so a
 // borrower stays in the reserve, and keeps its span from clearing until it's unpinned.
 pub fn Region.pin(edit self, handle: Handle) -> Pin fails Refusal {
+  claim never allocates
+
   edit page = @table.get(handle) else fail :already_freed
   if page.pins == 0 and page.kind == :movable { @occupancy.fix(page.position) }
   page.pins += 1
@@ -132,6 +140,8 @@ pub fn Region.pin(edit self, handle: Handle) -> Pin fails Refusal {
 // Pins a page outside the reserve, for as long as you like. A borrower is moved out first, which
 // may send one other movable page into the reserve. That's refused while the borrower is pinned.
 pub fn Region.pin_long_term(edit self, handle: Handle) -> Pin fails Refusal {
+  claim never allocates
+
   page = @table.get(handle) else fail :already_freed
   if @layout.is_reserved(page.position) {
     if page.pins > 0 { fail :pinned }
@@ -143,6 +153,8 @@ pub fn Region.pin_long_term(edit self, handle: Handle) -> Pin fails Refusal {
 
 // Ends a pin of either kind. The page may move again once its last pin has ended.
 pub fn Region.unpin(edit self, take pin: Pin) {
+  claim never allocates
+
   edit page = @table.get(pin.page) else panic("the pin is from another region")
   page.pins -= 1
   if page.pins == 0 and page.kind == :movable { @occupancy.loosen(page.position) }
@@ -161,6 +173,11 @@ pub fn Region.begin_clearing(edit self, pages: Count, alignment: Count = 1) -> S
 // Moves up to `budget` borrowers out of the span, passing over those that are pinned. Its time
 // depends on the budget and not on the span's size. With a budget of 0, it only reports.
 pub fn Region.step(edit self, span: Span, budget: Budget) -> Progress {
+  claim never allocates
+  claim Region.move.calls.size == result.copied and result.copied <= budget
+  claim Region.exchange never called
+  claim if result.status == :under_way { result.copied == budget }
+
   closed = @occupancy.span_at(span.start)
   var copied: Size = 0
   while copied < budget and @occupancy.first_loose_in(closed) is some(position) {
@@ -212,6 +229,14 @@ fn Region.move_out_of_reserve(edit self, from: Size) fails Refusal {
 
 // Occupancy checks that the page is loose and its destination is free before a byte is copied.
 fn Region.move(edit self, from: Size, to: Size) {
+  spec size = (old @layout).page_size
+
+  claim @memory.size == old @memory.size
+  claim every k in 0..size { @memory[to * size + k] == (old @memory)[from * size + k] }
+  claim every at in 0..@memory.size {
+    to * size <= at < to * size + size or @memory[at] == (old @memory)[at]
+  }
+
   @occupancy.occupy(to)
   @occupancy.vacate(from)
   @table.move(from, to)
