@@ -64,6 +64,7 @@ pub unique type Region {
   table: PageTable,
   occupancy: Occupancy,
 }
+  claim @occupancy.layout == @layout
 
 pub fn Region.new(layout: Layout) -> Region fails BadLayout {
   if layout.problem() is some(problem) { fail problem }
@@ -95,6 +96,10 @@ pub fn Region.allocate_movable(edit self) -> Handle fails Refusal {
 // are in use, one movable page is copied into the reserve to make room. Its bytes are whatever was
 // there before.
 pub fn Region.allocate_unmovable(edit self) -> Handle fails Refusal {
+  claim if succeeds {
+    @position(result) is some(at) and not @layout.is_reserved(at)
+  }
+
   claim never allocates
 
   position = @occupancy.ordinary_position() else fail :no_ordinary_page
@@ -246,15 +251,32 @@ fn Region.move(edit self, from: Size, to: Size) {
 
 // Makes two loose pages change places, which needs no free position.
 fn Region.exchange(edit self, a: Size, b: Size) {
+  require a != b
+
+  spec size = (old @layout).page_size
+
+  claim @memory.size == old @memory.size
+  claim every k in 0..size { @memory[a * size + k] == (old @memory)[b * size + k] }
+  claim every k in 0..size { @memory[b * size + k] == (old @memory)[a * size + k] }
+  claim every at in 0..@memory.size {
+    a * size <= at < a * size + size
+      or b * size <= at < b * size + size
+      or @memory[at] == (old @memory)[at]
+  }
+
   @table.exchange(a, b)
   page_size = @layout.page_size
-  @memory.edit_split(max(a, b) * page_size, (edit before, edit after) => {
-    swap_bytes(edit before.chunk(min(a, b), page_size), edit after.chunk(0, page_size))
+  low = min(a, b) * page_size
+  high = max(a, b) * page_size
+  @memory.edit_split(high, (edit before, edit after) => {
+    swap_bytes(edit before[low..low + page_size], edit after[..page_size])
   })
 }
 
 fn swap_bytes(edit a: [u8], edit b: [u8]) {
   require a.size == b.size
+
+  claim a == old b and b == old a
 
   for at in 0..a.size { swap(edit a[at], edit b[at]) }
 }

@@ -33,12 +33,22 @@ pub fn BitTree.remove(edit self, number: Size) {
 
 // Returns the least member that is `from` or more.
 pub fn BitTree.first_from(self, from: Size) -> Size? {
+  claim if result is some(found) { found >= from }
+
   var at = from
   for height, level in @levels {
+    invariant at >= 0 and at * reach(height) >= from
+
     later = (try level.get(at >> 6)) & ~bits_below(at & 63)
     if later != 0 {
+      prove later.trailing_zeros() >= (at & 63) by bits
       at = (at & ~63) + later.trailing_zeros()
-      for below in reverse @levels[..height] { at = at * 64 + below[at].trailing_zeros() }
+      for below in reverse 0..height {
+        invariant at >= 0 and at * reach(below) >= from
+
+        at = at * 64 + @levels[below][at].trailing_zeros()
+      }
+
       return at
     }
 
@@ -46,6 +56,13 @@ pub fn BitTree.first_from(self, from: Size) -> Size? {
   }
 
   none
+}
+
+// How many numbers one bit of a level stands for.
+spec fn reach(height: Int) -> Int {
+  claim result >= 1
+
+  if height <= 0 { 1 } else { 64 * reach(height - 1) }
 }
 
 // Returns the greatest member.

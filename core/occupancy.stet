@@ -9,7 +9,7 @@ pub data ClosedSpan { start: Size, end: Size, borrowers: Size }
 // A position is in exactly one of the sets, except that an empty one in a closed span is in none.
 // Pages only ever go to free positions, which is what keeps new borrowers out of those spans.
 pub type Occupancy {
-  layout: Layout,
+  pub readonly layout: Layout,
   free: BitTree,
   loose: BitTree,                // These have a page that may be moved.
   fixed: BitTree,                // These have a page that has to stay where it is.
@@ -36,6 +36,8 @@ pub fn Occupancy.ordinary_position(self) -> Size? {
 pub fn Occupancy.is_free(self, position: Size) -> Bool { @free.has(position) }
 
 fn Occupancy.first_ordinary(self, positions: BitTree) -> Size? {
+  claim if result is some(position) { not @layout.is_reserved(position) }
+
   first = try positions.first_from(0)
   if @layout.is_reserved(first) { positions.first_from(@layout.reserve_end()) } else { first }
 }
