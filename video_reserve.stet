@@ -97,7 +97,7 @@ pub fn Region.allocate_movable(edit self) -> Handle fails Refusal {
 // there before.
 pub fn Region.allocate_unmovable(edit self) -> Handle fails Refusal {
   claim if succeeds {
-    @position(result) is some(at) and not @layout.is_reserved(at)
+    @position(result) is some(at) and not 0 <= at - @layout.reserve_start < @layout.reserve_pages
   }
 
   claim never allocates
