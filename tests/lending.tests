@@ -1,4 +1,4 @@
-import video_reserve { Layout, Region }
+import video_reserve { BadLayout, Layout, Refusal, Region }
 import ./helpers { fill, label, position_of, read_page, small_region }
 
 fn layout(page_size: Int, pages: Int, reserve_start: Int, reserve_pages: Int) -> Layout {
@@ -48,4 +48,17 @@ test "a freed page's handle doesn't reach the page that takes its place" {
   expect region.bytes(first) is none and region.position(first) is none
   expect region.free(first) fails :already_freed
   expect region.available() == 0
+}
+
+test "a caller can look up a page's owner by its handle" {
+  var region = small_region(1, 1)
+  pages = fill(edit region)
+  owners = Map.of_pairs([(pages[0], "guide"), (pages[1], "search")])
+  expect owners.get(pages[1]) == "search"
+}
+
+test "a failure says what's wrong" {
+  expect "{Refusal.short_of(1)}" == "the region is 1 page short"
+  expect "{Refusal.short_of(3)}" == "the region is 3 pages short"
+  expect "{BadLayout.reserve_outside_region}" == "the reserve has to lie inside the region"
 }

@@ -1,0 +1,36 @@
+import video_reserve { Handle, Layout, Region }
+
+// Random sessions are small. This region is large enough for its bit trees to have four levels.
+test "a full reserve in the middle of a large region clears with every page intact" {
+  set_time_limit(120s)
+
+  var region = Region.new(Layout {
+    page_size: 4,
+    pages: 300_000,
+    reserve_start: 200_001,
+    reserve_pages: 70_000,
+  })
+
+  var pages = List<Handle>()
+  for number in 0..300_000 {
+    pages.push(region.allocate_movable())
+    edit bytes = region.bytes(pages[number]) else panic("the page was just allocated")
+    bytes.store_le32(0, u32(number))
+  }
+
+  // The first 230,000 pages are the ordinary ones, and every third of those is freed.
+  for number in 0..230_000 by 3 { region.free(pages[number]) }
+  span = region.begin_clearing(65_536, alignment: 4096)
+  expect span.start == 200_704
+  for steps in 1..=256 {
+    progress = region.step(span, 256)
+    expect progress.copied == 256 and progress.remaining == 65_536 - 256 * steps
+  }
+
+  edit buffer = region.buffer(span) else panic("the span is clear")
+  buffer.fill(0xff)
+  for number, page in pages {
+    was_freed = number < 230_000 and number % 3 == 0
+    expect region.bytes(page)?.le32(0) == if was_freed { none } else { some(u32(number)) }
+  }
+}
