@@ -18,3 +18,17 @@
 6. No step copies more than its budget, and each step truly says what remains or which pinned page
    is in the way.
 7. Playback gets the aligned span that's cheapest to clear, and only a pin can keep it from clearing.
+
+## Other rules
+- A movable page takes the lowest free position outside the reserve, or else the highest one in it.
+  A borrower that's moved out of a span goes by the same rule, so it may stay in the reserve.
+- Of several spans that cost the same, the lowest is chosen. The choice isn't revisited.
+- A short pin is granted even in a span that's being cleared, since moving the page first would be a
+  copy outside any budget. A step passes over pinned pages, and is blocked only when no others remain.
+- A long-term pin is refused for a borrower that already has a short one.
+- If an unmovable page or a long-term pin needs room outside the reserve, the lowest movable page
+  there is sent into the reserve. The call is refused if all of those are unmovable or pinned.
+- A page may have any number of pins, and an unmovable page may be pinned too.
+- A step with a budget of 0 copies nothing, and only reports. A negative budget, or a span's size or
+  alignment below 1, is the caller's mistake, and panics.
+- A region has at most 2^32 pages. Its reserve may lie anywhere in it, and may be empty.
