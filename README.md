@@ -76,7 +76,7 @@ These are proved, for every call that returns:
 - A move copies one page's exact bytes, and changes no others. When two pages change places, each
   keeps its bytes. That a handle follows its page is only tested.
 - A new unmovable page is placed outside the reserve. That it stays there is only tested.
-- Allocating, freeing, pinning, unpinning and stepping never use the heap.
+- Allocating, freeing, pinning, unpinning and stepping never ask the heap for memory.
 
 Each move also checks, as it runs, that its page is marked as movable and its destination as free.
 
