@@ -15,6 +15,13 @@ test "a layout that makes no sense is refused" {
   expect Region.new(layout(4, 8, 0, Int.max_value())) fails :reserve_outside_region
 }
 
+test "a page has 4096 bytes unless the layout gives another size" {
+  var region = Region.new(Layout { pages: 3, reserve_start: 1, reserve_pages: 2 })
+  page = region.allocate_movable()
+  span = region.begin_clearing(2)
+  expect region.bytes(page)?.size == 4096 and region.buffer(span)?.size == 8192
+}
+
 test "a region may be empty, have no reserve, or be all reserve" {
   (ordinary, reserved) = each((0, 0), (3, 0), (0, 3))
   var region = small_region(ordinary, reserved)
@@ -48,6 +55,19 @@ test "a freed page's handle doesn't reach the page that takes its place" {
   expect region.bytes(first) is none and region.position(first) is none
   expect region.free(first) fails :already_freed
   expect region.available() == 0
+}
+
+test "a freed page's handle stays dead while a million pages take its place" {
+  set_time_limit(120s)
+
+  var region = small_region(0, 1)
+  first = region.allocate_movable()
+  region.free(first)
+  for _ in 0..1_100_000 {
+    page = region.allocate_movable()
+    expect region.position(first) is none and region.position(page) == 0
+    region.free(page)
+  }
 }
 
 test "a caller can look up a page's owner by its handle" {
