@@ -1,0 +1,43 @@
+#!/bin/sh
+# A pin, a span or a region that was used twice would break the rules from outside the package, so
+# the compiler has to refuse it. This runs in the package's folder.
+set -eu
+
+mkdir -p tmp
+program=tmp/misuse.stet
+trap 'rm -f "$program"' EXIT
+
+# Checks a program that holds a pin and a span, and then runs the given statements.
+check() {
+  cat > "$program" <<END
+import video_reserve { Layout, Region }
+
+fn main() {
+  var region = Region.new(Layout { pages: 2, reserve_start: 1, reserve_pages: 1 })
+  page = region.allocate_movable()
+  pin = region.pin(page)
+  span = region.begin_clearing(1)
+  region.unpin(pin)
+  region.release(span)
+  $1
+}
+END
+  stet check "$program" 2>&1
+}
+
+# Expects the statements to be refused, with an error that has the given words.
+refused() {
+  if report=$(check "$1"); then
+    echo "accepted: $1"
+    exit 1
+  fi
+
+  echo "$report" | grep -qF "$2" || { echo "refused for another reason: $report"; exit 1; }
+}
+
+check 'region.free(page)'
+refused 'region.unpin(pin)' 'moved'
+refused 'region.release(span)' 'moved'
+refused '_ = region.buffer(span)' 'moved'
+refused '_ = region.step(span, 1)' 'moved'
+refused 'var other = copy region; other.free(page); region.free(page)' "can't be copied"
