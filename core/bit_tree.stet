@@ -21,6 +21,16 @@ pub spec fn BitTree.has_none_in(self, from: Int, to: Int) -> Bool {
   every number in from..to { not @contains(number) }
 }
 
+// How many members are in from..to.
+pub spec fn BitTree.count(self, from: Int, to: Int) -> Int {
+  opaque
+
+  decreases to - from
+  claim 0 <= result <= max(to - from, 0)
+
+  if to <= from { 0 } else { @count(from, to - 1) + Int(@contains(to - 1)) }
+}
+
 // Returns an empty set that has room for the numbers below size.
 pub fn BitTree.new(size: Size) -> BitTree {
   claim result.size == size
@@ -139,8 +149,15 @@ pub fn BitTree.bits_from(self, from: Size) -> u64 {
 
 // Counts the members in from..to.
 pub fn BitTree.count_in(self, from: Size, to: Size) -> Size {
+  claim result == @count(from, to)
+  claim never panics
+
   var count: Size = 0
   for at in from..to by 64 {
+    invariant count == @count(from, min(at, to))
+
+    proof count_in_word(self, at, @bits_from(at), min(to - at, 64))
+    proof count_splits(self, from, at, min(at + 64, to))
     count += (@bits_from(at) & bits_below(min(to - at, 64))).count_ones()
   }
 

@@ -1,5 +1,8 @@
 // Finds the aligned span that's cheapest to clear, by sliding a window 64 positions at a time.
-import ./bit_tree { BitTree, bits_below }
+
+part proofs/span_search
+
+import ./bit_tree { BitTree, bits_below, count_in_word, count_splits, ones_below }
 
 pub type Count = Int where it >= 1
 
@@ -9,6 +12,25 @@ pub data Cost { fixed: Int, loose: Int }
 pub Cost is Ordered
 
 pub data Candidate { start: Size, cost: Cost }
+
+// Whether the candidate has the true cost of the span at its start.
+pub spec fn Candidate.is_counted(self, fixed: BitTree, loose: BitTree, pages: Int) -> Bool {
+  @cost.fixed == fixed.count(@start, @start + pages)
+    and @cost.loose == loose.count(@start, @start + pages)
+}
+
+// Whether the span at another start costs more, or costs the same and isn't lower.
+pub spec fn Candidate.beats(self, other: Int, fixed: BitTree, loose: BitTree, pages: Int) -> Bool {
+  other_fixed = fixed.count(other, other + pages)
+  other_loose = loose.count(other, other + pages)
+  if @cost.fixed != other_fixed {
+    @cost.fixed < other_fixed
+  } else if @cost.loose != other_loose {
+    @cost.loose < other_loose
+  } else {
+    @start <= other
+  }
+}
 
 // Returns the cheapest span of that many pages inside from..to, or none if none fits. Of several
 // that cost the same, it returns the first.
@@ -20,7 +42,24 @@ pub fn cheapest(
   pages: Count,
   alignment: Count,
 ) -> Candidate? {
+  require to <= fixed.size
+
+  claim if result is some(best) {
+    from <= best.start <= to - pages
+      and best.start % alignment == 0
+      and best.is_counted(fixed, loose, pages)
+  }
+
+  claim every start in from..to - pages + 1 {
+    if start % alignment == 0 {
+      result is some(best) and best.beats(start, fixed, loose, pages)
+    }
+  }
+
+  claim never panics
+
   first = from.round_up(alignment)
+  proof none_aligned_before(from, first, alignment)
   last = to - pages
   if first > last { return none }
 
@@ -31,9 +70,28 @@ pub fn cheapest(
   }
 
   for block in first..=last by 64 {
+    invariant fixed_window.is_at(fixed, block, pages) and loose_window.is_at(loose, block, pages)
+    invariant first <= best.start <= min(block, last)
+      and best.start % alignment == 0
+      and best.is_counted(fixed, loose, pages)
+    invariant every other in from..min(block, last + 1) {
+      if other % alignment == 0 { best.beats(other, fixed, loose, pages) }
+    }
+
+    proof window_counts(fixed_window, fixed, block, pages)
+    proof window_counts(loose_window, loose, block, pages)
+
     // Most blocks can't beat the best so far, and their spans needn't be tried one by one.
     if Cost { fixed: fixed_window.least_count(), loose: loose_window.least_count() } < best.cost {
       for start in block.round_up(alignment)..=min(block + 63, last) by alignment {
+        invariant start % alignment == 0
+        invariant first <= best.start <= min(min(block + 63, last), start)
+          and best.start % alignment == 0
+          and best.is_counted(fixed, loose, pages)
+        invariant every other in from..min(start, min(block + 64, last + 1)) {
+          if other % alignment == 0 { best.beats(other, fixed, loose, pages) }
+        }
+
         cost = Cost {
           fixed: fixed_window.count_after(start - block),
           loose: loose_window.count_after(start - block),

@@ -189,3 +189,31 @@ proof fn descend_to_last(tree: BitTree, height: Int, at: Size) {
 
   ends_of_word(level[at])
 }
+
+pub proof fn count_splits(tree: BitTree, from: Int, middle: Int, to: Int) {
+  require from <= middle <= to
+  decreases to - middle
+
+  claim tree.count(from, to) == tree.count(from, middle) + tree.count(middle, to)
+
+  if middle < to { count_splits(tree, from, middle, to - 1) }
+}
+
+pub proof fn ones_below(word: u64, count: Int) {
+  require 0 <= count < 64
+
+  claim (word & bits_below(count + 1)).count_ones()
+    == (word & bits_below(count)).count_ones() + Int(has_bit(word, count)) by bits
+}
+
+pub proof fn count_in_word(tree: BitTree, from: Int, word: u64, count: Int) {
+  require 0 <= count <= 64, every k in 0..64 { has_bit(word, k) == tree.contains(from + k) }
+  decreases count
+
+  claim (word & bits_below(count)).count_ones() == tree.count(from, from + count)
+
+  if count > 0 {
+    count_in_word(tree, from, word, count - 1)
+    ones_below(word, count - 1)
+  }
+}
