@@ -136,9 +136,9 @@ pub fn Region.position(self, handle: Handle) -> Size? { Int((try @table.get(hand
 pub fn Region.pin(edit self, handle: Handle) -> Pin fails Refusal {
   claim never allocates
 
-  edit page = @table.get(handle) else fail :already_freed
+  page = @table.get(handle) else fail :already_freed
   if page.pins == 0 and page.kind == :movable { @occupancy.fix(page.position) }
-  page.pins += 1
+  @table.set_pins(handle, page.pins + 1)
   Pin { page: handle, position: page.position }
 }
 
@@ -160,9 +160,9 @@ pub fn Region.pin_long_term(edit self, handle: Handle) -> Pin fails Refusal {
 pub fn Region.unpin(edit self, take pin: Pin) {
   claim never allocates
 
-  edit page = @table.get(pin.page) else panic("the pin is from another region")
-  page.pins -= 1
-  if page.pins == 0 and page.kind == :movable { @occupancy.loosen(page.position) }
+  page = @table.get(pin.page) else panic("the pin is from another region")
+  @table.set_pins(pin.page, page.pins - 1)
+  if page.pins == 1 and page.kind == :movable { @occupancy.loosen(page.position) }
 }
 
 // Chooses a span of the reserve whose start is a multiple of `alignment`, and closes it to new
