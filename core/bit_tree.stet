@@ -31,6 +31,16 @@ pub spec fn BitTree.count(self, from: Int, to: Int) -> Int {
   if to <= from { 0 } else { @count(from, to - 1) + Int(@contains(to - 1)) }
 }
 
+// Whether the counts differ from those before only by what has become of one number.
+pub spec fn BitTree.counts_differ_at(self, before: BitTree, number: Int) -> Bool {
+  change = Int(@contains(number)) - Int(before.contains(number))
+  every from: Int {
+    every to: Int {
+      @count(from, to) == before.count(from, to) + if from <= number < to { change } else { 0 }
+    }
+  }
+}
+
 // Returns an empty set that has room for the numbers below size.
 pub fn BitTree.new(size: Size) -> BitTree {
   claim result.size == size
@@ -68,6 +78,7 @@ pub fn BitTree.add(edit self, number: Size) {
     @contains(other) == (other == number or (old self).contains(other))
   }
 
+  claim @counts_differ_at(old self, number) by { one_member_changes(old self, self, number) }
   claim never panics
 
   proof one_bit_changes(@levels[0][number >> 6], number)
@@ -82,6 +93,7 @@ pub fn BitTree.remove(edit self, number: Size) {
     @contains(other) == (other != number and (old self).contains(other))
   }
 
+  claim @counts_differ_at(old self, number) by { one_member_changes(old self, self, number) }
   claim never panics
 
   proof one_bit_changes(@levels[0][number >> 6], number)

@@ -25,7 +25,24 @@ pub BadLayout is Shown {
 // No list can be longer than this.
 const max_bytes = 1 << 48
 
+pub spec fn Layout.is_valid(self) -> Bool {
+  @page_size >= 1
+    and 0 <= @pages <= 1 << 32
+    and @pages * @page_size <= 1 << 48
+    and @reserve_start >= 0
+    and @reserve_pages >= 0
+    and @reserve_start + @reserve_pages <= @pages
+}
+
+// The claims use this, and the code uses is_reserved, so that one slip can't change both.
+pub spec fn Layout.reserves(self, position: Int) -> Bool {
+  0 <= position - @reserve_start < @reserve_pages
+}
+
 pub fn Layout.problem(self) -> BadLayout? {
+  claim (result is none) == @is_valid()
+  claim never panics
+
   if @page_size < 1 {
     :page_size_below_one
   } else if @pages < 0 or @reserve_pages < 0 {

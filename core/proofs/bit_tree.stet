@@ -217,3 +217,41 @@ pub proof fn count_in_word(tree: BitTree, from: Int, word: u64, count: Int) {
     ones_below(word, count - 1)
   }
 }
+
+pub proof fn count_is_zero(tree: BitTree, from: Int, to: Int) {
+  decreases to - from
+
+  claim (tree.count(from, to) == 0) == tree.has_none_in(from, to)
+
+  if from < to { count_is_zero(tree, from, to - 1) }
+}
+
+proof fn one_member_changes(before: BitTree, after: BitTree, number: Int) {
+  require every other: Int {
+    other == number or after.contains(other) == before.contains(other)
+  }
+
+  claim after.counts_differ_at(before, number) by {
+    prove every from: Int {
+      every to: Int {
+        after.count(from, to) - Int(from <= number < to and after.contains(number))
+          == before.count(from, to) - Int(from <= number < to and before.contains(number))
+      }
+    } by {
+      count_changes_once(before, after, number, from, to)
+    }
+  }
+}
+
+proof fn count_changes_once(before: BitTree, after: BitTree, number: Int, from: Int, to: Int) {
+  require every other in from..to {
+    other == number or after.contains(other) == before.contains(other)
+  }
+
+  decreases to - from
+
+  claim after.count(from, to) - Int(from <= number < to and after.contains(number))
+    == before.count(from, to) - Int(from <= number < to and before.contains(number))
+
+  if from < to { count_changes_once(before, after, number, from, to - 1) }
+}
