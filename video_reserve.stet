@@ -4,6 +4,7 @@
 pub module
 
 import ./core/layout as layouts
+import ./core/memory { Memory }
 import ./core/occupancy { ClosedSpan, Occupancy }
 import ./core/page_table { PageTable }
 import ./core/span_search
@@ -60,7 +61,7 @@ Refusal is Shown {
 // A block of memory, part of which is the reserve. Being unique, it's never copied by mistake.
 pub unique type Region {
   pub readonly layout: Layout,
-  memory: List<u8>,
+  memory: Memory,
   table: PageTable,
   occupancy: Occupancy,
 }
@@ -71,7 +72,7 @@ pub fn Region.new(layout: Layout) -> Region fails BadLayout {
 
   Region {
     layout,
-    memory: List.filled(layout.pages * layout.page_size, u8(0)),
+    memory: Memory.new(layout.pages, layout.page_size),
     table: PageTable.new(layout.pages),
     occupancy: Occupancy.new(layout),
   }
@@ -124,7 +125,7 @@ pub fn Region.free(edit self, handle: Handle) fails Refusal {
 // place, or none if it has been freed.
 pub fn Region.bytes(self, handle: Handle) -> edit [u8]? {
   position = try @position(handle)
-  @memory.chunk(position, @layout.page_size)
+  @memory.at(position, position + 1)
 }
 
 // Returns where the page is now, in pages from the start of the region, or none if it has been
@@ -204,7 +205,7 @@ fn Region.status(self, span: ClosedSpan) -> Status {
 pub fn Region.buffer(self, span: Span) -> edit [u8]? {
   closed = @occupancy.span_at(span.start)
   if closed.borrowers > 0 { return none }
-  @memory[closed.start * @layout.page_size..closed.end * @layout.page_size]
+  @memory.at(closed.start, closed.end)
 }
 
 // Lends a span out again, whether playback has ended or was called off before the span was clear.
@@ -234,49 +235,14 @@ fn Region.move_out_of_reserve(edit self, from: Size) fails Refusal {
 
 // Occupancy checks that the page is loose and its destination is free before a byte is copied.
 fn Region.move(edit self, from: Size, to: Size) {
-  spec size = (old @layout).page_size
-
-  claim @memory.size == old @memory.size
-  claim every k in 0..size { @memory[to * size + k] == (old @memory)[from * size + k] }
-  claim every at in 0..@memory.size {
-    to * size <= at < to * size + size or @memory[at] == (old @memory)[at]
-  }
-
   @occupancy.occupy(to)
   @occupancy.vacate(from)
   @table.move(from, to)
-  page_size = @layout.page_size
-  @memory.copy_items(from * page_size, to * page_size, page_size)
+  @memory.copy_page(from, to)
 }
 
 // Makes two loose pages change places, which needs no free position.
 fn Region.exchange(edit self, a: Size, b: Size) {
-  require a != b
-
-  spec size = (old @layout).page_size
-
-  claim @memory.size == old @memory.size
-  claim every k in 0..size { @memory[a * size + k] == (old @memory)[b * size + k] }
-  claim every k in 0..size { @memory[b * size + k] == (old @memory)[a * size + k] }
-  claim every at in 0..@memory.size {
-    a * size <= at < a * size + size
-      or b * size <= at < b * size + size
-      or @memory[at] == (old @memory)[at]
-  }
-
   @table.exchange(a, b)
-  page_size = @layout.page_size
-  low = min(a, b) * page_size
-  high = max(a, b) * page_size
-  @memory.edit_split(high, (edit before, edit after) => {
-    swap_bytes(edit before[low..low + page_size], edit after[..page_size])
-  })
-}
-
-fn swap_bytes(edit a: [u8], edit b: [u8]) {
-  require a.size == b.size
-
-  claim a == old b and b == old a
-
-  for at in 0..a.size { swap(edit a[at], edit b[at]) }
+  @memory.swap_pages(a, b)
 }

@@ -1,0 +1,78 @@
+// Holds a region's bytes, and does all of the copying.
+import cost
+
+pub type Memory { bytes: List<u8>, pub readonly page_size: Size, pub readonly pages: Size }
+  claim @page_size >= 1 and @bytes.size == @pages * @page_size
+  claim every method except [at] { @page_size == old @page_size and @pages == old @pages }
+
+// The bytes of the page at a position.
+pub spec fn Memory.page(self, position: Int) -> [u8] {
+  opaque
+
+  if 0 <= position and position * @page_size + @page_size <= @bytes.size {
+    @bytes[position * @page_size..position * @page_size + @page_size]
+  } else {
+    []
+  }
+}
+
+pub fn Memory.new(pages: Size, page_size: Size) -> Memory {
+  proved require page_size >= 1
+
+  claim result.pages == pages and result.page_size == page_size
+
+  Memory { bytes: List.filled(pages * page_size, u8(0)), page_size, pages }
+}
+
+// Returns the bytes of the positions from..to.
+pub fn Memory.at(self, from: Size, to: Size) -> edit [u8] {
+  @bytes[from * @page_size..to * @page_size]
+}
+
+pub fn Memory.copy_page(edit self, from: Size, to: Size) {
+  proved require from < @pages and to < @pages
+
+  claim every position: Int {
+    @page(position) == (old self).page(if position == to { from } else { position })
+  } by {
+    scaling_keeps_order(position, to, @page_size)
+    scaling_keeps_order(position, @pages, @page_size)
+  }
+
+  claim cost.steps() <= @page_size / 16
+  claim never panics
+
+  @bytes.copy_items(from * @page_size, to * @page_size, @page_size)
+}
+
+// Makes two pages change places, which needs no third one.
+pub fn Memory.swap_pages(edit self, a: Size, b: Size) {
+  proved require a < @pages and b < @pages and a != b
+
+  claim every position: Int {
+    @page(position)
+      == (old self).page(if position == a { b } else if position == b { a } else { position })
+  } by {
+    scaling_keeps_order(position, a, @page_size)
+    scaling_keeps_order(position, b, @page_size)
+    scaling_keeps_order(position, @pages, @page_size)
+  }
+
+  claim cost.steps() <= @page_size
+  claim never panics
+
+  page_size = @page_size
+  low = min(a, b) * page_size
+  high = max(a, b) * page_size
+  @bytes.edit_split(high, (edit before, edit after) => {
+    swap_bytes(edit before[low..low + page_size], edit after[..page_size])
+  })
+}
+
+fn swap_bytes(edit a: [u8], edit b: [u8]) {
+  require a.size == b.size
+
+  claim a == old b and b == old a
+
+  for at in 0..a.size { swap(edit a[at], edit b[at]) }
+}
