@@ -3,10 +3,12 @@
 
 pub module
 
+part rules, proofs/region
+
 import ./core/layout as layouts
 import ./core/memory { Memory }
-import ./core/occupancy { ClosedSpan, Occupancy }
-import ./core/page_table { PageTable }
+import ./core/occupancy { ClosedSpan, Occupancy, no_pages_in, span_is_closed }
+import ./core/page_table { PageTable, swapped }
 import ./core/span_search
 
 // The shape of a region, as in `Layout { pages: 1024, reserve_start: 768, reserve_pages: 256 }`.
@@ -65,9 +67,36 @@ pub unique type Region {
   table: PageTable,
   occupancy: Occupancy,
 }
-  claim @occupancy.layout == @layout
+  claim @occupancy.layout == @layout and @table.positions() == @layout.pages
+  claim @memory.pages == @layout.pages and @memory.page_size == @layout.page_size
+  claim records_agree(@table, @occupancy)
+  claim @table.size == @occupancy.used() and @occupancy.spare() >= 0
+
+  // An unmovable page is never in the reserve.
+  claim every handle: Handle {
+    if @table.page(handle) is some(page) and page.kind == :unmovable {
+      not @layout.reserves(page.position)
+    }
+  }
+
+  // These hold for every call that changes a region, including any that's added later. What `bytes`
+  // and `buffer` let a caller change is in proved.stet.
+  claim every method except [bytes, buffer] { @layout == old @layout and @harms_nobody(old self) }
+  claim every pub method except [bytes, buffer] {
+    if fails { identical(self, old self) }
+  }
+  claim every method except [bytes, buffer, begin_clearing, release] { @has_same_spans(old self) }
 
 pub fn Region.new(layout: Layout) -> Region fails BadLayout {
+  claim fails == not layout.is_valid()
+  claim if succeeds {
+    result.layout == layout and result.available() == layout.pages
+  }
+
+  claim if succeeds {
+    every handle: Handle { not result.has(handle) }
+  }
+
   if layout.problem() is some(problem) { fail problem }
 
   Region {
@@ -80,11 +109,19 @@ pub fn Region.new(layout: Layout) -> Region fails BadLayout {
 
 // Returns how many more pages can be allocated. A borrower in a span counts twice, since a free
 // page is kept for it to move to.
-pub fn Region.available(self) -> Size { @layout.pages - @table.size - @occupancy.closed_pages }
+pub fn Region.available(self) -> Size {
+  claim result == @occupancy.spare()
+  claim never panics
+
+  @layout.pages - @table.size - @occupancy.closed_pages
+}
 
 // Allocates a page that may borrow from the reserve, and that moves when it has to. Its bytes are
 // whatever was there before.
 pub fn Region.allocate_movable(edit self) -> Handle fails Refusal {
+  claim fails == ((old self).available() == 0)
+  claim if succeeds { @has_added(old self, result) and not @is_unmovable(result) }
+  claim never panics except [page_table.next_serial]
   claim never allocates
 
   @check_room(1)
@@ -101,6 +138,9 @@ pub fn Region.allocate_unmovable(edit self) -> Handle fails Refusal {
     @position(result) is some(at) and not 0 <= at - @layout.reserve_start < @layout.reserve_pages
   }
 
+  claim fails == ((old self).available() == 0 or not (old self).can_make_ordinary_room())
+  claim if succeeds { @has_added(old self, result) and @is_unmovable(result) }
+  claim never panics except [page_table.next_serial]
   claim never allocates
 
   position = @occupancy.ordinary_position() else fail :no_ordinary_page
@@ -112,6 +152,13 @@ pub fn Region.allocate_unmovable(edit self) -> Handle fails Refusal {
 }
 
 pub fn Region.free(edit self, handle: Handle) fails Refusal {
+  claim fails == (not (old self).has(handle) or (old self).pins(handle) > 0)
+  claim if succeeds {
+    @has_freed(handle) and @available() == (old self).available() + 1
+  }
+
+  claim @has_same_others(old self, handle)
+  claim never panics
   claim never allocates
 
   page = @table.get(handle) else fail :already_freed
@@ -130,22 +177,42 @@ pub fn Region.bytes(self, handle: Handle) -> edit [u8]? {
 
 // Returns where the page is now, in pages from the start of the region, or none if it has been
 // freed.
-pub fn Region.position(self, handle: Handle) -> Size? { Int((try @table.get(handle)).position) }
+pub fn Region.position(self, handle: Handle) -> Size? {
+  claim result == @place(handle)
+  claim never panics
+
+  Int((try @table.get(handle)).position)
+}
 
 // Pins a page where it is, for a short job such as one transfer to a device. It never copies, so a
 // borrower stays in the reserve, and keeps its span from clearing until it's unpinned.
 pub fn Region.pin(edit self, handle: Handle) -> Pin fails Refusal {
+  claim fails == not (old self).has(handle)
+  claim if succeeds {
+    @has_granted(old self, handle, result) and (old self).place(handle) == result.position
+  }
+
+  claim never panics except [one_more_pin]
   claim never allocates
 
   page = @table.get(handle) else fail :already_freed
   if page.pins == 0 and page.kind == :movable { @occupancy.fix(page.position) }
-  @table.set_pins(handle, page.pins + 1)
+  @table.set_pins(handle, one_more_pin(page.pins))
   Pin { page: handle, position: page.position }
 }
 
 // Pins a page outside the reserve, for as long as you like. A borrower is moved out first, which
 // may send one other movable page into the reserve. That's refused while the borrower is pinned.
 pub fn Region.pin_long_term(edit self, handle: Handle) -> Pin fails Refusal {
+  claim if succeeds {
+    @has_granted(old self, handle, result) and not @layout.reserves(result.position)
+  }
+
+  claim succeeds
+    == ((old self).place(handle) is some(at)
+      and (not @layout.reserves(at)
+        or ((old self).pins(handle) == 0 and (old self).can_make_ordinary_room())))
+  claim never panics except [one_more_pin]
   claim never allocates
 
   page = @table.get(handle) else fail :already_freed
@@ -159,17 +226,30 @@ pub fn Region.pin_long_term(edit self, handle: Handle) -> Pin fails Refusal {
 
 // Ends a pin of either kind. The page may move again once its last pin has ended.
 pub fn Region.unpin(edit self, take pin: Pin) {
+  claim @has(pin.page) and @pins(pin.page) == (old self).pins(pin.page) - 1
+  claim @has_same_others(old self, pin.page) and @available() == (old self).available()
+  claim if (old self).pins(pin.page) > 0 { foreign_pin never called }
+  claim never panics except [foreign_pin]
   claim never allocates
 
-  page = @table.get(pin.page) else panic("the pin is from another region")
+  page = @table.get(pin.page) else foreign_pin()
+  if page.pins == 0 { foreign_pin() }
   @table.set_pins(pin.page, page.pins - 1)
   if page.pins == 1 and page.kind == :movable { @occupancy.loosen(page.position) }
 }
+
+// This panics only if one page has 2^56 pins.
+fn one_more_pin(pins: Size) -> Size { pins + 1 }
+
+fn foreign_pin() -> never { panic("the pin is from another region") }
 
 // Chooses a span of the reserve whose start is a multiple of `alignment`, and closes it to new
 // borrowers. It has the fewest pinned pages, and of those, the fewest pages to copy. Nothing is
 // copied yet, but room is kept for all of its borrowers.
 pub fn Region.begin_clearing(edit self, pages: Count, alignment: Count = 1) -> Span fails Refusal {
+  claim @has_same_pages(old self)
+  claim never panics
+
   chosen = @occupancy.cheapest_span(pages, alignment) else fail :no_span
   @check_room(pages)
   @occupancy.close(chosen, pages)
@@ -179,14 +259,22 @@ pub fn Region.begin_clearing(edit self, pages: Count, alignment: Count = 1) -> S
 // Moves up to `budget` borrowers out of the span, passing over those that are pinned. Its time
 // depends on the budget and not on the span's size. With a budget of 0, it only reports.
 pub fn Region.step(edit self, span: Span, budget: Budget) -> Progress {
+  claim @has_same_pages(old self) and @available() == (old self).available()
+  claim never panics except [occupancy.foreign_span]
   claim never allocates
   claim Region.move.calls.size == result.copied and result.copied <= budget
   claim Region.exchange never called
   claim if result.status == :under_way { result.copied == budget }
 
   closed = @occupancy.span_at(span.start)
+  proof span_is_closed(@occupancy, closed.start, closed.end)
   var copied: Size = 0
   while copied < budget and @occupancy.first_loose_in(closed) is some(position) {
+    invariant @layout == old @layout and @harms_nobody(old self) and @has_same_spans(old self)
+    invariant @has_same_pages(old self) and @table.size == old @table.size
+    invariant @occupancy.pages_in(closed.start, closed.end) == closed.borrowers - copied
+
+    prove @occupancy.is_closed(position)
     @move(position, @vacancy())
     copied += 1
   }
@@ -209,7 +297,12 @@ pub fn Region.buffer(self, span: Span) -> edit [u8]? {
 }
 
 // Lends a span out again, whether playback has ended or was called off before the span was clear.
-pub fn Region.release(edit self, take span: Span) { @occupancy.reopen(span.start) }
+pub fn Region.release(edit self, take span: Span) {
+  claim @has_same_pages(old self)
+  claim never panics except [occupancy.foreign_span]
+
+  @occupancy.reopen(span.start)
+}
 
 fn Region.check_room(self, pages: Size) fails Refusal {
   if pages > @available() { fail :short_of(pages - @available()) }
@@ -221,6 +314,19 @@ fn Region.vacancy(self) -> Size {
 }
 
 fn Region.move_out_of_reserve(edit self, from: Size) fails Refusal {
+  proved require @occupancy.cell(from) == :loose and @layout.reserves(from)
+
+  claim fails == not (old self).can_make_ordinary_room()
+  claim if fails { identical(self, old self) }
+  claim if succeeds {
+    (old @table).owner(from) is some(handle)
+      and @place(handle) is some(at)
+      and not @layout.reserves(at)
+  }
+
+  claim @has_same_pages(old self) and @table.size == old @table.size
+  claim never panics
+
   to = @occupancy.ordinary_position() else fail :no_ordinary_page
   if @occupancy.is_free(to) {
     @move(from, to)
@@ -235,6 +341,25 @@ fn Region.move_out_of_reserve(edit self, from: Size) fails Refusal {
 
 // Occupancy checks that the page is loose and its destination is free before a byte is copied.
 fn Region.move(edit self, from: Size, to: Size) {
+  proved require @occupancy.cell(from) == :loose and @occupancy.is_open(to)
+
+  claim @table.is_exchange_of(old @table, from, to) and @has_same_pages(old self)
+  claim every at: Int {
+    @occupancy.cell(at) == (old @occupancy).cell(swapped(at, from, to))
+  }
+
+  claim @occupancy.fixed == old @occupancy.fixed
+  claim every start: Int {
+    every end: Int {
+      @occupancy.loose.count(start, end)
+        == (old @occupancy).loose.count(start, end)
+          - Int(start <= from < end)
+          + Int(start <= to < end)
+    }
+  }
+
+  claim never panics
+
   @occupancy.occupy(to)
   @occupancy.vacate(from)
   @table.move(from, to)
@@ -243,6 +368,12 @@ fn Region.move(edit self, from: Size, to: Size) {
 
 // Makes two loose pages change places, which needs no free position.
 fn Region.exchange(edit self, a: Size, b: Size) {
+  proved require a != b and @occupancy.cell(a) == :loose and @occupancy.cell(b) == :loose
+  proved require not @occupancy.is_closed(a) and not @occupancy.is_closed(b)
+
+  claim @table.is_exchange_of(old @table, a, b) and @has_same_pages(old self)
+  claim never panics
+
   @table.exchange(a, b)
   @memory.swap_pages(a, b)
 }

@@ -145,6 +145,7 @@ pub fn Occupancy.occupy(edit self, position: Size) {
   require @free.has(position)
 
   claim @differs_at(old self, position, :loose) and @used() == (old self).used() + 1
+  claim @loose.counts_differ_at(old @loose, position) and @fixed == old @fixed
   claim never panics
 
   @free.remove(position)
@@ -156,6 +157,7 @@ pub fn Occupancy.vacate(edit self, position: Size) {
   require @loose.has(position)
 
   claim @differs_at(old self, position, :empty) and @used() == (old self).used() - 1
+  claim @loose.counts_differ_at(old @loose, position) and @fixed == old @fixed
   claim never panics
 
   index = @find_span(position)

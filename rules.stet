@@ -1,0 +1,124 @@
+// The words in which video_reserve.stet states its claims. None of this is compiled.
+
+part of video_reserve
+
+// Where a handle's page is. `Region.position` is proved to return this.
+pub spec fn Region.place(self, handle: Handle) -> Int? {
+  if @table.page(handle) is some(page) { Int(page.position) } else { none }
+}
+
+pub spec fn Region.has(self, handle: Handle) -> Bool { @table.page(handle) is not none }
+
+// Whether a handle refers to nothing, and is too old for a new page to get it.
+pub spec fn Region.has_freed(self, handle: Handle) -> Bool {
+  @table.has_issued(handle) and not @has(handle)
+}
+
+pub spec fn Region.pins(self, handle: Handle) -> Int {
+  if @table.page(handle) is some(page) { page.pins } else { 0 }
+}
+
+pub spec fn Region.is_unmovable(self, handle: Handle) -> Bool {
+  @table.page(handle) is some(page) and page.kind == :unmovable
+}
+
+// The bytes at a position. proved.stet shows that `bytes` and `buffer` return these.
+pub spec fn Region.contents(self, position: Int) -> [u8] { @memory.page(position) }
+
+// Whether a span is being cleared, or is in use.
+pub spec fn Region.holds(self, span: Span) -> Bool {
+  @occupancy.has_span(span.start, span.start + span.pages)
+}
+
+// Whether a position is in a span that's held.
+pub spec fn Region.is_closed(self, position: Int) -> Bool { @occupancy.is_closed(position) }
+
+// Whether some position outside the reserve has no page, or has one that may move.
+pub spec fn Region.can_make_ordinary_room(self) -> Bool {
+  any at in 0..@layout.pages {
+    not @layout.reserves(at)
+      and not (@table.owner(at) is some(handle) and (@pins(handle) > 0 or @is_unmovable(handle)))
+  }
+}
+
+// What no call may do, whatever else it does.
+pub spec fn Region.harms_nobody(self, before: Region) -> Bool {
+  @keeps_contents(before)
+    and @keeps_fixed_pages(before)
+    and @keeps_spans_closed(before)
+    and @keeps_freed(before)
+}
+
+// Each page has the bytes that it had, wherever it is now.
+pub spec fn Region.keeps_contents(self, before: Region) -> Bool {
+  every handle: Handle {
+    if before.place(handle) is some(was) and @place(handle) is some(now) {
+      @contents(now) == before.contents(was)
+    }
+  }
+}
+
+// A pinned or unmovable page is where it was, and no page has changed its kind.
+pub spec fn Region.keeps_fixed_pages(self, before: Region) -> Bool {
+  every handle: Handle {
+    if before.has(handle) and @has(handle) {
+      @is_unmovable(handle) == before.is_unmovable(handle)
+        and (@place(handle) == before.place(handle)
+          or (before.pins(handle) == 0 and not before.is_unmovable(handle)))
+    }
+  }
+}
+
+// No page has arrived in a span, and no byte there has changed.
+pub spec fn Region.keeps_spans_closed(self, before: Region) -> Bool {
+  (every handle: Handle {
+    if @place(handle) is some(at) and before.is_closed(at) { before.place(handle) == at }
+  })
+    and every at: Int {
+      if before.is_closed(at) { @contents(at) == before.contents(at) }
+    }
+}
+
+// A freed page's handle still refers to nothing.
+pub spec fn Region.keeps_freed(self, before: Region) -> Bool {
+  every handle: Handle {
+    if before.has_freed(handle) { @has_freed(handle) }
+  }
+}
+
+pub spec fn Region.has_same_spans(self, before: Region) -> Bool {
+  @occupancy.has_same_spans(before.occupancy)
+}
+
+// No page has come or gone, or has gained or lost a pin.
+pub spec fn Region.has_same_pages(self, before: Region) -> Bool {
+  every handle: Handle {
+    @has(handle) == before.has(handle) and @pins(handle) == before.pins(handle)
+  }
+}
+
+// The same, for all pages but one.
+pub spec fn Region.has_same_others(self, before: Region, handle: Handle) -> Bool {
+  every other: Handle {
+    other == handle or (@has(other) == before.has(other) and @pins(other) == before.pins(other))
+  }
+}
+
+// There's one more page, under a handle that no page has had before.
+pub spec fn Region.has_added(self, before: Region, handle: Handle) -> Bool {
+  @has(handle)
+    and @pins(handle) == 0
+    and not before.has(handle)
+    and not before.has_freed(handle)
+    and @has_same_others(before, handle)
+    and @occupancy.spare() == before.occupancy.spare() - 1
+}
+
+// A page has one more pin, which says truly where the page is.
+pub spec fn Region.has_granted(self, before: Region, handle: Handle, pin: Pin) -> Bool {
+  pin.page == handle
+    and @place(handle) == pin.position
+    and @pins(handle) == before.pins(handle) + 1
+    and @has_same_others(before, handle)
+    and @occupancy.spare() == before.occupancy.spare()
+}
