@@ -41,6 +41,57 @@ pub spec fn Region.can_make_ordinary_room(self) -> Bool {
   }
 }
 
+pub spec fn Region.is_in(self, span: Span, handle: Handle) -> Bool {
+  @place(handle) is some(at) and span.start <= at < span.start + span.pages
+}
+
+// How many of the positions from..to have a page.
+pub spec fn Region.pages_in(self, from: Int, to: Int) -> Int {
+  range_list(from, to).count(at => @table.owner(at) is not none)
+}
+
+pub spec fn Region.pinned_in(self, from: Int, to: Int) -> Int {
+  range_list(from, to).count(at => @table.owner(at) is some(handle) and @pins(handle) > 0)
+}
+
+// Whether a span here would be aligned, inside the reserve, and clear of those that are held.
+pub spec fn Region.has_place_for(self, start: Int, pages: Int, alignment: Count) -> Bool {
+  start % alignment == 0 and @occupancy.fits(start, pages)
+}
+
+// Whether one span has fewer pinned pages than another, or else fewer pages, or else isn't higher.
+pub spec fn Region.prefers(self, start: Int, other: Int, pages: Int) -> Bool {
+  more_pinned = @pinned_in(other, other + pages) - @pinned_in(start, start + pages)
+  more_pages = @pages_in(other, other + pages) - @pages_in(start, start + pages)
+  more_pinned > 0 or (more_pinned == 0 and (more_pages > 0 or (more_pages == 0 and other >= start)))
+}
+
+pub spec fn Region.is_true_of(self, span: Span, status: Status) -> Bool {
+  match status {
+    :cleared => every handle: Handle { not @is_in(span, handle) }
+    :under_way => any handle: Handle { @is_in(span, handle) and @pins(handle) == 0 }
+    :blocked(first) => @is_in(span, first) and every handle: Handle {
+      if @is_in(span, handle) {
+        @pins(handle) > 0 and (@place(first) else 0) <= (@place(handle) else 0)
+      }
+    }
+  }
+}
+
+// Whether the spans that are held are those of another region, and one more.
+pub spec fn Region.has_closed(self, other: Region, span: Span) -> Bool {
+  end = span.start + span.pages
+  @holds(span)
+    and not other.holds(span)
+    and (every at: Int {
+      @is_closed(at) == (other.is_closed(at) or span.start <= at < end)
+    })
+    and (every at in span.start..end { not other.is_closed(at) })
+    and every held: Span {
+      @holds(held) == (other.holds(held) or (held.start == span.start and held.pages == span.pages))
+    }
+}
+
 // What no call may do, whatever else it does.
 pub spec fn Region.harms_nobody(self, before: Region) -> Bool {
   @keeps_contents(before)

@@ -5,6 +5,7 @@ pub module
 
 part rules, proofs/region
 
+import ./core/bit_tree { count_is_zero }
 import ./core/layout as layouts
 import ./core/memory { Memory }
 import ./core/occupancy { ClosedSpan, Occupancy, no_pages_in, span_is_closed }
@@ -247,11 +248,48 @@ fn foreign_pin() -> never { panic("the pin is from another region") }
 // borrowers. It has the fewest pinned pages, and of those, the fewest pages to copy. Nothing is
 // copied yet, but room is kept for all of its borrowers.
 pub fn Region.begin_clearing(edit self, pages: Count, alignment: Count = 1) -> Span fails Refusal {
-  claim @has_same_pages(old self)
+  spec before = old self
+  spec is_possible = any start in 0..before.layout.pages {
+    before.has_place_for(start, pages, alignment)
+  }
+
+  claim if not is_possible {
+    fails :no_span
+  } else if before.available() < pages {
+    fails :short_of(missing) and missing == pages - before.available()
+  } else {
+    succeeds
+  }
+
+  claim if succeeds {
+    result.pages == pages and before.has_place_for(result.start, pages, alignment)
+  }
+
+  claim if succeeds {
+    every other in 0..@layout.pages {
+      if before.has_place_for(other, pages, alignment) {
+        before.prefers(result.start, other, pages)
+      }
+    }
+  } by {
+    counts_agree(before, result.start, result.start + pages)
+    counts_agree(before, other, other + pages)
+  }
+
+  claim if succeeds {
+    @has_closed(before, result) and @available() == before.available() - pages
+  }
+
+  claim @has_same_pages(before)
   claim never panics
 
   chosen = @occupancy.cheapest_span(pages, alignment) else fail :no_span
   @check_room(pages)
+  proof if @occupancy.has_span(chosen.start, chosen.start + pages) {
+    span_is_closed(@occupancy, chosen.start, chosen.start + pages)
+    prove @is_closed(chosen.start)
+  }
+
   @occupancy.close(chosen, pages)
   Span { start: chosen.start, pages }
 }
@@ -259,6 +297,32 @@ pub fn Region.begin_clearing(edit self, pages: Count, alignment: Count = 1) -> S
 // Moves up to `budget` borrowers out of the span, passing over those that are pinned. Its time
 // depends on the budget and not on the span's size. With a budget of 0, it only reports.
 pub fn Region.step(edit self, span: Span, budget: Budget) -> Progress {
+  spec before = old self
+  spec end = span.start + span.pages
+
+  // It moves as many unpinned borrowers as the budget allows, and no other page.
+  claim if before.holds(span) {
+    result.copied
+        == min(budget, before.pages_in(span.start, end) - before.pinned_in(span.start, end))
+      and result.remaining == before.pages_in(span.start, end) - result.copied
+  } by {
+    counts_agree(before, span.start, end)
+  }
+
+  claim if before.holds(span) {
+    every handle: Handle {
+      before.is_in(span, handle) or @place(handle) == before.place(handle)
+    }
+  }
+
+  // Its report is true.
+  claim if before.holds(span) { result.remaining == @pages_in(span.start, end) } by {
+    counts_agree(self, span.start, end)
+  }
+
+  claim if before.holds(span) { @is_true_of(span, result.status) }
+  claim (result.status == :cleared) == (result.remaining == 0)
+  claim if before.holds(span) { occupancy.foreign_span never called }
   claim @has_same_pages(old self) and @available() == (old self).available()
   claim never panics except [occupancy.foreign_span]
   claim never allocates
@@ -273,12 +337,19 @@ pub fn Region.step(edit self, span: Span, budget: Budget) -> Progress {
     invariant @layout == old @layout and @harms_nobody(old self) and @has_same_spans(old self)
     invariant @has_same_pages(old self) and @table.size == old @table.size
     invariant @occupancy.pages_in(closed.start, closed.end) == closed.borrowers - copied
+    invariant @occupancy.fixed == before.occupancy.fixed and copied <= budget
+    invariant every handle: Handle {
+      @place(handle) == before.place(handle)
+        or (before.place(handle) is some(was) and closed.start <= was < closed.end)
+    }
 
     prove @occupancy.is_closed(position)
     @move(position, @vacancy())
     copied += 1
   }
 
+  proof count_is_zero(@occupancy.loose, closed.start, closed.end)
+  proof count_is_zero(@occupancy.fixed, closed.start, closed.end)
   Progress { copied, remaining: closed.borrowers - copied, status: @status(closed) }
 }
 
@@ -298,8 +369,17 @@ pub fn Region.buffer(self, span: Span) -> edit [u8]? {
 
 // Lends a span out again, whether playback has ended or was called off before the span was clear.
 pub fn Region.release(edit self, take span: Span) {
+  claim if (old self).holds(span) {
+    (old self).has_closed(self, span) and @available() == (old self).available() + span.pages
+  }
+
+  claim if (old self).holds(span) { occupancy.foreign_span never called }
   claim @has_same_pages(old self)
   claim never panics except [occupancy.foreign_span]
+
+  proof if @holds(span) {
+    span_is_closed(@occupancy, span.start, span.start + span.pages)
+  }
 
   @occupancy.reopen(span.start)
 }

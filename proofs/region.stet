@@ -13,3 +13,17 @@ spec fn records_agree(table: PageTable, occupancy: Occupancy) -> Bool {
     }
   }
 }
+
+// No page in the reserve is unmovable, so its fixed pages are the pinned ones.
+proof fn counts_agree(region: Region, from: Int, to: Int) {
+  decreases to - from
+
+  spec layout = region.layout
+
+  claim region.pages_in(from, to) == region.occupancy.pages_in(from, to)
+  claim if layout.reserve_start <= from and to <= layout.reserve_start + layout.reserve_pages {
+    region.pinned_in(from, to) == region.occupancy.fixed.count(from, to)
+  }
+
+  if from < to { counts_agree(region, from, to - 1) }
+}
