@@ -5,6 +5,7 @@ pub module
 
 part rules, proofs/region
 
+import cost
 import ./core/bit_tree { count_is_zero }
 import ./core/layout as layouts
 import ./core/memory { Memory }
@@ -87,6 +88,10 @@ pub unique type Region {
     if fails { identical(self, old self) }
   }
   claim every method except [bytes, buffer, begin_clearing, release] { @has_same_spans(old self) }
+  claim every pub method except [bytes, buffer, allocate_unmovable, pin_long_term, step] {
+    Memory.copy_page never called
+  }
+  claim every pub method except [bytes, buffer, pin_long_term] { Memory.swap_pages never called }
 
 pub fn Region.new(layout: Layout) -> Region fails BadLayout {
   claim fails == not layout.is_valid()
@@ -122,6 +127,7 @@ pub fn Region.available(self) -> Size {
 pub fn Region.allocate_movable(edit self) -> Handle fails Refusal {
   claim fails == ((old self).available() == 0)
   claim if succeeds { @has_added(old self, result) and not @is_unmovable(result) }
+  claim cost.steps() <= @work_for(0)
   claim never panics except [page_table.next_serial]
   claim never allocates
 
@@ -141,6 +147,7 @@ pub fn Region.allocate_unmovable(edit self) -> Handle fails Refusal {
 
   claim fails == ((old self).available() == 0 or not (old self).can_make_ordinary_room())
   claim if succeeds { @has_added(old self, result) and @is_unmovable(result) }
+  claim Memory.copy_page.calls.size <= 1 and cost.steps() <= @work_for(1)
   claim never panics except [page_table.next_serial]
   claim never allocates
 
@@ -159,6 +166,7 @@ pub fn Region.free(edit self, handle: Handle) fails Refusal {
   }
 
   claim @has_same_others(old self, handle)
+  claim cost.steps() <= @work_for(0)
   claim never panics
   claim never allocates
 
@@ -193,6 +201,7 @@ pub fn Region.pin(edit self, handle: Handle) -> Pin fails Refusal {
     @has_granted(old self, handle, result) and (old self).place(handle) == result.position
   }
 
+  claim cost.steps() <= @work_for(0)
   claim never panics except [one_more_pin]
   claim never allocates
 
@@ -213,6 +222,12 @@ pub fn Region.pin_long_term(edit self, handle: Handle) -> Pin fails Refusal {
     == ((old self).place(handle) is some(at)
       and (not @layout.reserves(at)
         or ((old self).pins(handle) == 0 and (old self).can_make_ordinary_room())))
+
+  // It makes two copies at most, or else one swap, which goes a byte at a time.
+  claim Memory.copy_page.calls.size <= 2 and Memory.swap_pages.calls.size <= 1
+  claim Memory.copy_page never called or Memory.swap_pages never called
+  claim cost.steps() <= @work_for(2)
+    or (Memory.swap_pages called and cost.steps() <= @work_for(0) + @layout.page_size)
   claim never panics except [one_more_pin]
   claim never allocates
 
@@ -230,6 +245,7 @@ pub fn Region.unpin(edit self, take pin: Pin) {
   claim @has(pin.page) and @pins(pin.page) == (old self).pins(pin.page) - 1
   claim @has_same_others(old self, pin.page) and @available() == (old self).available()
   claim if (old self).pins(pin.page) > 0 { foreign_pin never called }
+  claim cost.steps() <= @work_for(0)
   claim never panics except [foreign_pin]
   claim never allocates
 
@@ -281,6 +297,7 @@ pub fn Region.begin_clearing(edit self, pages: Count, alignment: Count = 1) -> S
   }
 
   claim @has_same_pages(before)
+  claim cost.steps() <= @work_for_span()
   claim never panics
 
   chosen = @occupancy.cheapest_span(pages, alignment) else fail :no_span
@@ -324,6 +341,7 @@ pub fn Region.step(edit self, span: Span, budget: Budget) -> Progress {
   claim (result.status == :cleared) == (result.remaining == 0)
   claim if before.holds(span) { occupancy.foreign_span never called }
   claim @has_same_pages(old self) and @available() == (old self).available()
+  claim Memory.copy_page.calls.size == result.copied and cost.steps() <= @work_for(result.copied)
   claim never panics except [occupancy.foreign_span]
   claim never allocates
   claim Region.move.calls.size == result.copied and result.copied <= budget
@@ -375,6 +393,7 @@ pub fn Region.release(edit self, take span: Span) {
 
   claim if (old self).holds(span) { occupancy.foreign_span never called }
   claim @has_same_pages(old self)
+  claim cost.steps() <= @work_for_span()
   claim never panics except [occupancy.foreign_span]
 
   proof if @holds(span) {
@@ -405,6 +424,10 @@ fn Region.move_out_of_reserve(edit self, from: Size) fails Refusal {
   }
 
   claim @has_same_pages(old self) and @table.size == old @table.size
+  claim Memory.copy_page.calls.size <= 2 and Memory.swap_pages.calls.size <= 1
+  claim Memory.copy_page never called or Memory.swap_pages never called
+  claim cost.steps() <= 2 * (@layout.page_size / 16) + 350
+    or (Memory.swap_pages called and cost.steps() <= @layout.page_size + 130)
   claim never panics
 
   to = @occupancy.ordinary_position() else fail :no_ordinary_page
@@ -438,6 +461,7 @@ fn Region.move(edit self, from: Size, to: Size) {
     }
   }
 
+  claim cost.steps() <= @layout.page_size / 16 + 110
   claim never panics
 
   @occupancy.occupy(to)
@@ -452,6 +476,7 @@ fn Region.exchange(edit self, a: Size, b: Size) {
   proved require not @occupancy.is_closed(a) and not @occupancy.is_closed(b)
 
   claim @table.is_exchange_of(old @table, a, b) and @has_same_pages(old self)
+  claim cost.steps() <= @layout.page_size
   claim never panics
 
   @table.exchange(a, b)

@@ -2,6 +2,7 @@
 
 part proofs/occupancy
 
+import cost
 import ./bit_tree { BitTree, count_is_zero, count_splits }
 import ./layout { Layout }
 import ./span_search { Candidate, Count }
@@ -98,6 +99,7 @@ pub fn Occupancy.vacancy(self) -> Size? {
     none_is_free(self)
   }
 
+  claim cost.steps() <= 50
   claim never panics
 
   @first_ordinary(@free) else @free.last()
@@ -114,6 +116,7 @@ pub fn Occupancy.ordinary_position(self) -> Size? {
     every at in 0..@layout.pages { @layout.reserves(at) or @cell(at) == :fixed }
   }
 
+  claim cost.steps() <= 80
   claim never panics
 
   @first_ordinary(@free) else @first_ordinary(@loose)
@@ -134,6 +137,7 @@ fn Occupancy.first_ordinary(self, positions: BitTree) -> Size? {
     every at: Int { @layout.reserves(at) or not positions.contains(at) }
   }
 
+  claim cost.steps() <= 40
   claim never panics
 
   first = try positions.first_from(0)
@@ -146,6 +150,7 @@ pub fn Occupancy.occupy(edit self, position: Size) {
 
   claim @differs_at(old self, position, :loose) and @used() == (old self).used() + 1
   claim @loose.counts_differ_at(old @loose, position) and @fixed == old @fixed
+  claim cost.steps() <= 20
   claim never panics
 
   @free.remove(position)
@@ -158,6 +163,7 @@ pub fn Occupancy.vacate(edit self, position: Size) {
 
   claim @differs_at(old self, position, :empty) and @used() == (old self).used() - 1
   claim @loose.counts_differ_at(old @loose, position) and @fixed == old @fixed
+  claim cost.steps() <= 90
   claim never panics
 
   index = @find_span(position)
@@ -172,6 +178,7 @@ pub fn Occupancy.fix(edit self, position: Size) {
   require @loose.has(position)
 
   claim @differs_at(old self, position, :fixed) and @used() == (old self).used()
+  claim cost.steps() <= 20
   claim never panics
 
   @loose.remove(position)
@@ -182,6 +189,7 @@ pub fn Occupancy.loosen(edit self, position: Size) {
   require @fixed.has(position)
 
   claim @differs_at(old self, position, :loose) and @used() == (old self).used()
+  claim cost.steps() <= 20
   claim never panics
 
   @fixed.remove(position)
@@ -202,8 +210,10 @@ pub fn Occupancy.cheapest_span(self, pages: Count, alignment: Count) -> Candidat
     }
   }
 
+  claim cost.steps() <= 80 * @layout.reserve_pages + 1
   claim never panics
 
+  proof spans_are_few(@spans, @layout, @spans.size)
   var best: Candidate? = none
   for gap in 0..@spans.size + 1 {
     spec searched = if gap == 0 {
@@ -214,6 +224,8 @@ pub fn Occupancy.cheapest_span(self, pages: Count, alignment: Count) -> Candidat
       @spans[gap - 1].end
     }
 
+    invariant cost.steps()
+      <= 70 * (min(searched, @layout.reserve_end()) - @layout.reserve_start) + gap
     invariant if best is some(chosen) {
       chosen.start < searched
         and @fits(chosen.start, pages)
@@ -257,8 +269,10 @@ pub fn Occupancy.close(edit self, chosen: Candidate, pages: Count) {
   }
 
   claim @loose == old @loose and @fixed == old @fixed and @closed_pages == old @closed_pages + pages
+  claim cost.steps() <= 20 * @layout.reserve_pages + 100
   claim never panics
 
+  proof spans_are_few(@spans, @layout, @spans.size)
   start = chosen.start
   span = ClosedSpan { start, end: start + pages, borrowers: chosen.cost.fixed + chosen.cost.loose }
   index = @spans.partition_point(other => other.start < start)
@@ -285,8 +299,10 @@ pub fn Occupancy.reopen(edit self, from: Size) {
   }
 
   claim @loose == old @loose and @fixed == old @fixed and @closed_pages <= old @closed_pages
+  claim cost.steps() <= 20 * @layout.reserve_pages + 100
   claim never panics except [foreign_span]
 
+  proof spans_are_few(@spans, @layout, @spans.size)
   index = @index_of_span(from)
   span = @spans.remove(index)
   proof span_is_removed(old @spans, @spans, index, @layout)
@@ -297,6 +313,7 @@ pub fn Occupancy.reopen(edit self, from: Size) {
 pub fn Occupancy.span_at(self, start: Size) -> ClosedSpan {
   claim @has_span(result.start, result.end) and result.start <= start < result.end
   claim result.borrowers == @pages_in(result.start, result.end)
+  claim cost.steps() <= 70
   claim never panics except [foreign_span]
 
   @spans[@index_of_span(start)]
@@ -309,6 +326,7 @@ pub fn Occupancy.first_fixed_in(self, span: ClosedSpan) -> Size? { first_in(@fix
 fn first_in(positions: BitTree, span: ClosedSpan) -> Size? {
   claim if result is some(first) { span.start <= first < span.end and positions.contains(first) }
   claim positions.has_none_in(span.start, result else span.end)
+  claim cost.steps() <= 20
   claim never panics
 
   first = try positions.first_from(span.start)
@@ -324,6 +342,7 @@ fn Occupancy.find_span(self, position: Size) -> Size? {
   claim (result is not none) == @is_closed(position)
   claim every index, span in @spans { (result == index) == (span.start <= position < span.end) }
   claim if result is some(index) { index < @spans.size }
+  claim cost.steps() <= 70
   claim never panics
 
   index = @spans.partition_point(span => span.end <= position)
