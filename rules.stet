@@ -68,7 +68,7 @@ pub spec fn Region.prefers(self, start: Int, other: Int, pages: Int) -> Bool {
 
 pub spec fn Region.is_true_of(self, span: Span, status: Status) -> Bool {
   match status {
-    :cleared => every handle: Handle { not @is_in(span, handle) }
+    :cleared => @is_clear(span)
     :under_way => any handle: Handle { @is_in(span, handle) and @pins(handle) == 0 }
     :blocked(first) => @is_in(span, first) and every handle: Handle {
       if @is_in(span, handle) {
@@ -102,11 +102,7 @@ pub spec fn Region.harms_nobody(self, before: Region) -> Bool {
 
 // Each page has the bytes that it had, wherever it is now.
 pub spec fn Region.keeps_contents(self, before: Region) -> Bool {
-  every handle: Handle {
-    if before.place(handle) is some(was) and @place(handle) is some(now) {
-      @contents(now) == before.contents(was)
-    }
-  }
+  every handle: Handle { @has_same_bytes(before, handle) }
 }
 
 // A pinned or unmovable page is where it was, and no page has changed its kind.
@@ -183,3 +179,23 @@ pub spec fn Region.work_for(self, copies: Int) -> Int {
 
 // A limit on the work of choosing or releasing a span, which copies no page.
 pub spec fn Region.work_for_span(self) -> Int { 100 * @layout.reserve_pages + 200 }
+
+// Nothing has changed but bytes.
+pub spec fn Region.has_same_records(self, before: Region) -> Bool {
+  @layout == before.layout and @table == before.table and @occupancy == before.occupancy
+}
+
+// If a page was there before and still is, it has the bytes that it had.
+pub spec fn Region.has_same_bytes(self, before: Region, handle: Handle) -> Bool {
+  if before.place(handle) is some(was) and @place(handle) is some(now) {
+    @contents(now) == before.contents(was)
+  }
+}
+
+pub spec fn Region.has_same_buffer(self, before: Region, span: Span) -> Bool {
+  every at in span.start..span.start + span.pages { @contents(at) == before.contents(at) }
+}
+
+pub spec fn Region.is_clear(self, span: Span) -> Bool {
+  every handle: Handle { not @is_in(span, handle) }
+}

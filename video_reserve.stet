@@ -9,7 +9,7 @@ import cost
 import ./core/bit_tree { count_is_zero }
 import ./core/layout as layouts
 import ./core/memory { Memory }
-import ./core/occupancy { ClosedSpan, Occupancy, no_pages_in, span_is_closed }
+import ./core/occupancy { ClosedSpan, Occupancy, span_is_closed }
 import ./core/page_table { PageTable, swapped }
 import ./core/span_search
 

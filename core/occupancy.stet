@@ -313,6 +313,11 @@ pub fn Occupancy.reopen(edit self, from: Size) {
 pub fn Occupancy.span_at(self, start: Size) -> ClosedSpan {
   claim @has_span(result.start, result.end) and result.start <= start < result.end
   claim result.borrowers == @pages_in(result.start, result.end)
+  claim (result.borrowers == 0)
+      == (every at in result.start..result.end { @cell(at) == :empty }) by {
+    no_pages_in(self, result.start, result.end)
+  }
+
   claim cost.steps() <= 70
   claim never panics except [foreign_span]
 

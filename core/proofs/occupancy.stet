@@ -204,7 +204,7 @@ proof fn pages_split(occupancy: Occupancy, from: Int, middle: Int, to: Int) {
   count_splits(occupancy.fixed, from, middle, to)
 }
 
-pub proof fn no_pages_in(occupancy: Occupancy, from: Int, to: Int) {
+proof fn no_pages_in(occupancy: Occupancy, from: Int, to: Int) {
   claim (occupancy.pages_in(from, to) == 0) == every at in from..to { occupancy.cell(at) == :empty }
 
   count_is_zero(occupancy.loose, from, to)
