@@ -1,6 +1,8 @@
 // The rules of NOTES.md, proved of the calls that a user makes. This file has no "pub module" line,
 // so users can't import it.
-import ./video_reserve { Handle, Region, Span }
+import ./core/occupancy
+import ./core/page_table
+import ./video_reserve { Budget, Count, Handle, Layout, Pin, Region, Span }
 
 // `bytes` finds just the pages that the region has, and returns what's at a page's position.
 pub proof fn bytes_are_contents(region: Region, page: Handle) {
@@ -42,11 +44,12 @@ pub proof fn owners_are_apart(region: Region, a: Handle, b: Handle, first: Span,
 
 // Writing to a page changes no other page, and no buffer.
 pub fn write_page(edit region: Region, page: Handle, contents: [u8]) {
-  require contents.size == region.layout.page_size
-
   spec before = old region
 
-  claim if before.has(page) { region.bytes(page) is some(bytes) and bytes == contents }
+  claim if before.has(page) and contents.size == before.layout.page_size {
+    region.bytes(page) is some(bytes) and bytes == contents
+  }
+
   claim every other: Handle { other == page or region.has_same_bytes(before, other) }
   claim every span: Span {
     if before.holds(span) and before.is_clear(span) { region.has_same_buffer(before, span) }
@@ -55,17 +58,21 @@ pub fn write_page(edit region: Region, page: Handle, contents: [u8]) {
   claim region.has_same_records(before)
   claim never panics
 
-  if edit region.bytes(page) is some(bytes) { bytes.copy_from(contents) }
+  if edit region.bytes(page) is some(bytes) and bytes.size == contents.size {
+    bytes.copy_from(contents)
+  }
 }
 
 // Writing to a buffer changes no page, and no other buffer.
 pub fn write_buffer(edit region: Region, span: Span, contents: [u8]) {
-  require contents.size == span.pages * region.layout.page_size
   proved require region.holds(span)
 
   spec before = old region
 
-  claim if before.is_clear(span) { region.buffer(span) is some(bytes) and bytes == contents }
+  claim if before.is_clear(span) and contents.size == span.pages * before.layout.page_size {
+    region.buffer(span) is some(bytes) and bytes == contents
+  }
+
   claim every page: Handle { region.has_same_bytes(before, page) }
   claim every other: Span {
     if before.holds(other) and other.start != span.start { region.has_same_buffer(before, other) }
@@ -75,5 +82,204 @@ pub fn write_buffer(edit region: Region, span: Span, contents: [u8]) {
   claim never panics
 
   proof buffer_is_contents(region, span)
-  if edit region.buffer(span) is some(bytes) { bytes.copy_from(contents) }
+  if edit region.buffer(span) is some(bytes) and bytes.size == contents.size {
+    bytes.copy_from(contents)
+  }
 }
+
+// A region, with every pin and span that it has given out. Since those can't be copied or forged,
+// any program that uses them with their own region is some list of calls on a Session.
+pub type Session { region: Region, pins: List<HeldPin> = [], spans: List<Span> = [] }
+  // While a pin is held, its page is where the pin says, and a long-term one is outside the
+  // reserve.
+  claim every held in @pins { @region.position(held.pin.page) == held.pin.position }
+  claim every held in @pins {
+    not (held.is_long_term and @region.layout.reserves(held.pin.position))
+  }
+
+  // The region knows of just those pins, so one that has ended can't block a span.
+  claim every page: Handle {
+    @region.pins(page) == @pins.count(held => held.pin.page == page)
+  }
+
+  // It knows of each span too, which the claims on `step`, `buffer` and `release` depend on.
+  claim every i, span in @spans {
+    @region.holds(span) and every j in 0..i { @spans[j].start != span.start }
+  }
+
+type HeldPin { pin: Pin, is_long_term: Bool }
+
+// A pin is named by its index in the session, and a span by its start.
+pub type Call =
+  | allocate_movable
+  | allocate_unmovable
+  | free(Handle)
+  | write_page(Handle, List<u8>)
+  | pin(Handle)
+  | pin_long_term(Handle)
+  | unpin(Size)
+  | begin_clearing(Count, Count)
+  | step(Size, Budget)
+  | write_buffer(Size, List<u8>)
+  | release(Size)
+
+pub fn Session.new(layout: Layout) -> Session { Session { region: Region.new(layout) } }
+
+// Makes any calls, in any order, and carries on after a refusal.
+pub fn Session.run(edit self, calls: [Call]) {
+  spec before = old @region
+
+  // A page that nobody frees or writes to reads the same bytes.
+  claim every page: Handle {
+    if before.bytes(page) is some(bytes) and not calls.any(call => call.touches(page)) {
+      @region.bytes(page) is some(now) and now == bytes
+    }
+  } by {
+    bytes_are_contents(before, page)
+    bytes_are_contents(@region, page)
+  }
+
+  // An unmovable page stays where it is, outside the reserve, until it's freed.
+  claim every page: Handle {
+    if before.is_unmovable(page) and @region.position(page) is some(at) {
+      before.position(page) == at and not before.layout.reserves(at)
+    }
+  }
+
+  // A span gets no new borrower until it's released.
+  claim every span: Span {
+    if before.holds(span) and not calls.has(:release(span.start)) {
+      keeps_span(before, @region, span)
+    }
+  }
+
+  // A buffer that nobody releases or writes to keeps its bytes.
+  claim every span: Span {
+    if before.holds(span)
+        and before.is_clear(span)
+        and not calls.any(call => call.touches_buffer(span.start)) {
+      @region.has_same_buffer(before, span)
+    }
+  }
+
+  // A freed page's handle never reaches another page.
+  claim every page: Handle {
+    if before.has_freed(page) { @region.bytes(page) is none }
+  }
+
+  // Nothing panics, short of 2^63 allocations or 2^56 pins on one page.
+  claim never panics except [
+    page_table.next_serial,
+    video_reserve.one_more_pin,
+    video_reserve.foreign_pin,
+    occupancy.foreign_span,
+  ]
+  claim video_reserve.foreign_pin never called and occupancy.foreign_span never called
+
+  for done, call in calls {
+    invariant @region.layout == before.layout and @region.keeps_freed(before)
+    invariant every page: Handle {
+      if before.has(page) and not calls[..done].any(made => made.touches(page)) {
+        @region.has(page) and @region.has_same_bytes(before, page)
+      }
+    }
+
+    invariant every page: Handle {
+      if before.is_unmovable(page) {
+        @region.has_freed(page)
+          or (@region.is_unmovable(page) and @region.place(page) == before.place(page))
+      }
+    }
+
+    invariant every span: Span {
+      if before.holds(span) and not calls[..done].has(:release(span.start)) {
+        keeps_span(before, @region, span)
+      }
+    }
+
+    invariant every span: Span {
+      if before.holds(span)
+          and before.is_clear(span)
+          and not calls[..done].any(made => made.touches_buffer(span.start)) {
+        keeps_span(before, @region, span) and @region.has_same_buffer(before, span)
+      }
+    }
+
+    @perform(call) catch _ {}
+  }
+}
+
+spec fn Call.touches(self, page: Handle) -> Bool {
+  match self {
+    :free(freed) => freed == page
+    :write_page(written, _) => written == page
+    else => false
+  }
+}
+
+spec fn Call.touches_buffer(self, start: Size) -> Bool {
+  match self {
+    :release(released) => released == start
+    :write_buffer(written, _) => written == start
+    else => false
+  }
+}
+
+spec fn keeps_span(before: Region, after: Region, span: Span) -> Bool {
+  after.holds(span) and every page: Handle {
+    if after.is_in(span, page) { before.is_in(span, page) }
+  }
+}
+
+fn Session.perform(edit self, call: Call) {
+  spec before = old @region
+
+  claim @region.layout == before.layout
+    and @region.keeps_freed(before)
+    and @region.keeps_fixed_pages(before)
+  claim every page: Handle {
+    if before.has(page) {
+      @region.has(page) or (call == :free(page) and @region.has_freed(page))
+    }
+  }
+
+  claim every page: Handle { call.touches(page) or @region.has_same_bytes(before, page) }
+  claim every span: Span {
+    if before.holds(span) and call != :release(span.start) { keeps_span(before, @region, span) }
+  }
+
+  claim every span: Span {
+    if before.holds(span) and before.is_clear(span) and not call.touches_buffer(span.start) {
+      @region.has_same_buffer(before, span)
+    }
+  }
+
+  claim never panics except [
+    page_table.next_serial,
+    video_reserve.one_more_pin,
+    video_reserve.foreign_pin,
+    occupancy.foreign_span,
+  ]
+  claim video_reserve.foreign_pin never called and occupancy.foreign_span never called
+
+  match call {
+    :allocate_movable => _ = @region.allocate_movable()
+    :allocate_unmovable => _ = @region.allocate_unmovable()
+    :free(page) => @region.free(page)
+    :write_page(page, bytes) => write_page(edit @region, page, bytes)
+    :pin(page) => @pins.push(HeldPin { pin: @region.pin(page), is_long_term: false })
+    :pin_long_term(page) =>
+      @pins.push(HeldPin { pin: @region.pin_long_term(page), is_long_term: true })
+    :unpin(index) => if index < @pins.size { @region.unpin(@pins.remove(index).pin) }
+    :begin_clearing(pages, alignment) => @spans.push(@region.begin_clearing(pages, alignment))
+    :step(start, budget) => if @find_span(start) is some(index) {
+      _ = @region.step(@spans[index], budget)
+    }
+    :write_buffer(start, bytes) => if @find_span(start) is some(index) {
+      write_buffer(edit @region, @spans[index], bytes)
+    }
+    :release(start) => if @find_span(start) is some(index) { @region.release(@spans.remove(index)) }
+  }
+}
+
+fn Session.find_span(self, start: Size) -> Size? { @spans.find_where(span => span.start == start) }

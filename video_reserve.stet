@@ -302,11 +302,6 @@ pub fn Region.begin_clearing(edit self, pages: Count, alignment: Count = 1) -> S
 
   chosen = @occupancy.cheapest_span(pages, alignment) else fail :no_span
   @check_room(pages)
-  proof if @occupancy.has_span(chosen.start, chosen.start + pages) {
-    span_is_closed(@occupancy, chosen.start, chosen.start + pages)
-    prove @is_closed(chosen.start)
-  }
-
   @occupancy.close(chosen, pages)
   Span { start: chosen.start, pages }
 }

@@ -53,6 +53,12 @@ pub proof fn only_the_reserve_is_closed(occupancy: Occupancy, at: Int) {
   claim if occupancy.is_closed(at) { occupancy.layout.reserves(at) }
 }
 
+pub proof fn span_starts_closed(occupancy: Occupancy, start: Int, end: Int) {
+  about occupancy.has_span(start, end)
+
+  claim if occupancy.has_span(start, end) { start < end and occupancy.is_closed(start) }
+}
+
 pub proof fn span_is_closed(occupancy: Occupancy, start: Int, end: Int) {
   require occupancy.has_span(start, end)
 
