@@ -177,6 +177,7 @@ pub fn Session.run(edit self, calls: [Call]) {
   claim video_reserve.foreign_pin never called and occupancy.foreign_span never called
 
   for done, call in calls {
+    // Each claim holds of the calls that have been made so far.
     invariant @region.layout == before.layout and @region.keeps_freed(before)
     invariant every page: Handle {
       if before.has(page) and not calls[..done].any(made => made.touches(page)) {
@@ -191,12 +192,14 @@ pub fn Session.run(edit self, calls: [Call]) {
       }
     }
 
+    // A span stays held, which lets the next call's claims apply to it.
     invariant every span: Span {
       if before.holds(span) and not calls[..done].has(:release(span.start)) {
         keeps_span(before, @region, span)
       }
     }
 
+    // A clear span stays clear, so no page's write can land in it.
     invariant every span: Span {
       if before.holds(span)
           and before.is_clear(span)

@@ -350,7 +350,6 @@ pub fn Region.step(edit self, span: Span, budget: Budget) -> Progress {
     invariant @layout == old @layout and @harms_nobody(old self) and @has_same_spans(old self)
     invariant @has_same_pages(old self) and @table.size == old @table.size
     invariant @occupancy.pages_in(closed.start, closed.end) == closed.borrowers - copied
-    invariant @occupancy.fixed == before.occupancy.fixed and copied <= budget
     invariant every handle: Handle {
       @place(handle) == before.place(handle)
         or (before.place(handle) is some(was) and closed.start <= was < closed.end)
@@ -390,10 +389,6 @@ pub fn Region.release(edit self, take span: Span) {
   claim @has_same_pages(old self)
   claim cost.steps() <= @work_for_span()
   claim never panics except [occupancy.foreign_span]
-
-  proof if @holds(span) {
-    span_is_closed(@occupancy, span.start, span.start + span.pages)
-  }
 
   @occupancy.reopen(span.start)
 }

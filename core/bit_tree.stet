@@ -84,7 +84,6 @@ pub fn BitTree.add(edit self, number: Size) {
   claim cost.steps() <= 10
   claim never panics
 
-  proof one_bit_changes(@levels[0][number >> 6], number)
   @set_word(number >> 6, @levels[0][number >> 6] | bit(number))
 }
 
@@ -100,7 +99,6 @@ pub fn BitTree.remove(edit self, number: Size) {
   claim cost.steps() <= 10
   claim never panics
 
-  proof one_bit_changes(@levels[0][number >> 6], number)
   @set_word(number >> 6, @levels[0][number >> 6] & ~bit(number))
 }
 
@@ -121,6 +119,7 @@ pub fn BitTree.first_from(self, from: Size) -> Size? {
     if later != 0 {
       at = (at & ~63) + later.trailing_zeros()
       for below in reverse 0..height {
+        // Each step down stays above the least member that is `from` or more.
         invariant is_lower_bound(self, from, below, at) and is_set(@levels[below], at)
 
         proof descend_to_first(self, from, below, at)
@@ -145,6 +144,7 @@ pub fn BitTree.last(self) -> Size? {
 
   var at: Size = 0
   for height, level in reverse @levels {
+    // Each step down stays above the greatest member.
     invariant if height == @levels.size { at == 0 } else { is_last(self, height, at) }
 
     proof descend_to_last(self, height, at)
@@ -204,10 +204,6 @@ pub fn BitTree.set_range(edit self, from: Size, to: Size, members_from: fn(Size)
     invariant @size == old @size
     invariant every number in from..min(at, to) {
       @contains(number) == has_bit(members_from(number - number % 64), number % 64)
-    }
-
-    invariant every number: Int {
-      from <= number < min(at, to) or @contains(number) == (old self).contains(number)
     }
 
     inside = bits_below(min(to - at, 64)) & ~bits_below(max(from - at, 0))

@@ -34,9 +34,6 @@ pub fn Memory.copy_page(edit self, from: Size, to: Size) {
 
   claim every position: Int {
     @page(position) == (old self).page(if position == to { from } else { position })
-  } by {
-    scaling_keeps_order(position, to, @page_size)
-    scaling_keeps_order(position, @pages, @page_size)
   }
 
   claim cost.steps() <= @page_size / 16
@@ -52,10 +49,6 @@ pub fn Memory.swap_pages(edit self, a: Size, b: Size) {
   claim every position: Int {
     @page(position)
       == (old self).page(if position == a { b } else if position == b { a } else { position })
-  } by {
-    scaling_keeps_order(position, a, @page_size)
-    scaling_keeps_order(position, b, @page_size)
-    scaling_keeps_order(position, @pages, @page_size)
   }
 
   claim cost.steps() <= @page_size

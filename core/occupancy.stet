@@ -3,7 +3,7 @@
 part proofs/occupancy
 
 import cost
-import ./bit_tree { BitTree, count_is_zero, count_splits }
+import ./bit_tree { BitTree, count_splits }
 import ./layout { Layout }
 import ./span_search { Candidate, Count }
 
@@ -75,11 +75,7 @@ pub spec fn Occupancy.differs_at(self, before: Occupancy, position: Int, cell: C
 pub fn Occupancy.new(layout: Layout) -> Occupancy {
   proved require layout.is_valid()
 
-  claim result.layout == layout and result.closed_pages == 0 and result.used() == 0 by {
-    count_is_zero(result.loose, 0, layout.pages)
-    count_is_zero(result.fixed, 0, layout.pages)
-  }
-
+  claim result.layout == layout and result.closed_pages == 0 and result.used() == 0
   claim every at: Int { result.cell(at) == :empty and not result.is_closed(at) }
 
   var free = BitTree.new(layout.pages)

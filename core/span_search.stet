@@ -3,7 +3,7 @@
 part proofs/span_search
 
 import cost as costs
-import ./bit_tree { BitTree, bits_below, count_in_word, count_splits, ones_below }
+import ./bit_tree { BitTree, bits_below, count_in_word, count_splits }
 
 pub type Count = Int where it >= 1
 

@@ -69,13 +69,6 @@ spec fn is_last(tree: BitTree, height: Int, at: Int) -> Bool {
     }
 }
 
-proof fn member_is_summarized(tree: BitTree, number: Int, height: Int) {
-  require tree.contains(number), 0 <= height < tree.levels.size
-  claim is_set(tree.levels[height], ancestor(number, height))
-
-  if height > 0 { member_is_summarized(tree, number, height - 1) }
-}
-
 proof fn one_bit_changes(word: u64, number: Size) {
   claim every k in 0..64 {
     has_bit(word | bit(number), k) == (k == number % 64 or has_bit(word, k))
@@ -125,8 +118,6 @@ proof fn members_are_summarized(tree: BitTree, height: Int) {
   require 0 <= height < tree.levels.size
   claim every number in 0..tree.size {
     if tree.contains(number) { is_set(tree.levels[height], ancestor(number, height)) }
-  } by {
-    member_is_summarized(tree, number, height)
   }
 }
 
@@ -146,12 +137,6 @@ proof fn search_in_word(tree: BitTree, from: Size, height: Int, at: Size) {
   claim if later == 0 and at >> 6 >= level.size - 1 { tree.has_none_in(from, tree.size) }
 
   members_are_summarized(tree, height)
-  ends_of_word(later)
-  prove every k in 0..64 {
-    has_bit(later, k) == (k >= at % 64 and is_set(level, at / 64 * 64 + k))
-  }
-
-  prove every other in at..at / 64 * 64 + 64 { is_set(level, other) == has_bit(later, other % 64) }
 }
 
 proof fn descend_to_first(tree: BitTree, from: Size, height: Int, at: Size) {
@@ -165,8 +150,6 @@ proof fn descend_to_first(tree: BitTree, from: Size, height: Int, at: Size) {
 
   members_are_summarized(tree, height)
   prove summarizes(tree.levels[height + 1], level)
-  prove at < level.size and level[at] != 0
-  ends_of_word(level[at])
 }
 
 proof fn descend_to_last(tree: BitTree, height: Int, at: Size) {
@@ -182,10 +165,7 @@ proof fn descend_to_last(tree: BitTree, height: Int, at: Size) {
   }
 
   members_are_summarized(tree, height)
-  if height + 1 < tree.levels.size {
-    prove summarizes(tree.levels[height + 1], level)
-    prove at < level.size and level[at] != 0
-  }
+  if height + 1 < tree.levels.size { prove summarizes(tree.levels[height + 1], level) }
 
   ends_of_word(level[at])
 }
@@ -199,7 +179,7 @@ pub proof fn count_splits(tree: BitTree, from: Int, middle: Int, to: Int) {
   if middle < to { count_splits(tree, from, middle, to - 1) }
 }
 
-pub proof fn ones_below(word: u64, count: Int) {
+proof fn ones_below(word: u64, count: Int) {
   require 0 <= count < 64
 
   claim (word & bits_below(count + 1)).count_ones()

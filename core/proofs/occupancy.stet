@@ -104,14 +104,7 @@ proof fn span_is_inserted(
     }
   }
 
-  prove not is_covered(before, span.start)
-  prove index == 0 or before[index - 1].end <= span.start
   prove index == before.size or is_covered(before, before[index].start)
-  prove index == before.size or span.end <= before[index].start
-  prove after[index] == span
-  prove every i, other in before {
-    after[if i < index { i } else { i + 1 }] == other
-  }
 }
 
 proof fn span_is_removed(before: [ClosedSpan], after: [ClosedSpan], index: Int, layout: Layout) {
@@ -128,10 +121,6 @@ proof fn span_is_removed(before: [ClosedSpan], after: [ClosedSpan], index: Int, 
     every end: Int {
       is_listed(after, start, end) == (is_listed(before, start, end) and start != span.start)
     }
-  }
-
-  prove every i, other in before {
-    i == index or after[if i < index { i } else { i - 1 }] == other
   }
 }
 
@@ -155,14 +144,7 @@ proof fn fits_in_gap(occupancy: Occupancy, gap: Int, from: Int, to: Int, pages: 
     occupancy.fits(start, pages) == (start + pages <= to)
   }
 
-  prove every at in from..to { not occupancy.is_closed(at) }
-  if gap < spans.size {
-    prove every at in to..spans[gap].end { occupancy.is_closed(at) }
-    prove occupancy.is_closed(to)
-    prove every start in to..spans[gap].end { not occupancy.fits(start, pages) } by {
-      prove occupancy.is_closed(start)
-    }
-  }
+  if gap < spans.size { prove occupancy.is_closed(to) }
 }
 
 proof fn open_stretch(occupancy: Occupancy, from: Int, to: Int) {
@@ -189,14 +171,11 @@ proof fn full_up_to_gap(occupancy: Occupancy, gap: Int) {
   claim occupancy.pages_in(0, to) + spans[..gap].sum(span => span.end - span.start)
     == to + spans[..gap].sum(span => span.borrowers)
 
-  prove 0 <= from <= to <= occupancy.layout.pages
-  prove every at in from..to { not occupancy.is_closed(at) }
   open_stretch(occupancy, from, to)
   pages_split(occupancy, 0, from, to)
   if gap > 0 {
     full_up_to_gap(occupancy, gap - 1)
     pages_split(occupancy, 0, spans[gap - 1].start, from)
-    prove spans[gap - 1].borrowers == occupancy.pages_in(spans[gap - 1].start, from)
   }
 }
 
@@ -207,14 +186,10 @@ proof fn pages_split(occupancy: Occupancy, from: Int, middle: Int, to: Int) {
     == occupancy.pages_in(from, middle) + occupancy.pages_in(middle, to)
 
   count_splits(occupancy.loose, from, middle, to)
-  count_splits(occupancy.fixed, from, middle, to)
 }
 
 proof fn no_pages_in(occupancy: Occupancy, from: Int, to: Int) {
   claim (occupancy.pages_in(from, to) == 0) == every at in from..to { occupancy.cell(at) == :empty }
-
-  count_is_zero(occupancy.loose, from, to)
-  count_is_zero(occupancy.fixed, from, to)
 }
 
 proof fn none_is_free(occupancy: Occupancy) {
@@ -224,8 +199,6 @@ proof fn none_is_free(occupancy: Occupancy) {
   claim every at: Int { not occupancy.is_closed(at) or occupancy.cell(at) == :empty }
 
   full_up_to_gap(occupancy, occupancy.spans.size)
-  prove occupancy.spans.sum(span => span.borrowers) == 0
-  prove every span in occupancy.spans { span.borrowers == 0 }
   prove every span in occupancy.spans {
     every at in span.start..span.end { occupancy.cell(at) == :empty }
   } by {

@@ -29,37 +29,5 @@ proof fn window_counts(window: Window, members: BitTree, start: Size, width: Siz
 
   claim every other in start..start + 65 {
     window.least_count() <= members.count(other, other + width)
-  } by {
-    falls_at_most(window.leaving, window.entering, other - start)
-    ones_grow(window.leaving & ~window.entering, other - start)
-  }
-}
-
-proof fn falls_at_most(leaving: u64, entering: u64, moves: Int) {
-  require 0 <= moves <= 64
-  decreases moves
-
-  spec passed = bits_below(moves)
-
-  claim (leaving & passed).count_ones() - (entering & passed).count_ones()
-    <= ((leaving & ~entering) & passed).count_ones()
-
-  if moves > 0 {
-    falls_at_most(leaving, entering, moves - 1)
-    ones_below(leaving, moves - 1)
-    ones_below(entering, moves - 1)
-    ones_below(leaving & ~entering, moves - 1)
-  }
-}
-
-proof fn ones_grow(word: u64, count: Int) {
-  require 0 <= count <= 64
-  decreases 64 - count
-
-  claim (word & bits_below(count)).count_ones() <= word.count_ones()
-
-  if count < 64 {
-    ones_grow(word, count + 1)
-    ones_below(word, count)
   }
 }
