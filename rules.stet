@@ -45,6 +45,10 @@ pub spec fn Region.is_in(self, span: Span, handle: Handle) -> Bool {
   @place(handle) is some(at) and span.start <= at < span.start + span.pages
 }
 
+pub spec fn Region.is_clear(self, span: Span) -> Bool {
+  every handle: Handle { not @is_in(span, handle) }
+}
+
 // How many of the positions from..to have a page.
 pub spec fn Region.pages_in(self, from: Int, to: Int) -> Int {
   range_list(from, to).count(at => @table.owner(at) is not none)
@@ -66,6 +70,7 @@ pub spec fn Region.prefers(self, start: Int, other: Int, pages: Int) -> Bool {
   more_pinned > 0 or (more_pinned == 0 and (more_pages > 0 or (more_pages == 0 and other >= start)))
 }
 
+// Whether a status says what the comments on Status promise.
 pub spec fn Region.is_true_of(self, span: Span, status: Status) -> Bool {
   match status {
     :cleared => @is_clear(span)
@@ -137,6 +142,22 @@ pub spec fn Region.has_same_spans(self, before: Region) -> Bool {
   @occupancy.has_same_spans(before.occupancy)
 }
 
+// Nothing has changed but bytes.
+pub spec fn Region.has_same_records(self, before: Region) -> Bool {
+  @layout == before.layout and @table == before.table and @occupancy == before.occupancy
+}
+
+// If a page was there before and still is, it has the bytes that it had.
+pub spec fn Region.has_same_bytes(self, before: Region, handle: Handle) -> Bool {
+  if before.place(handle) is some(was) and @place(handle) is some(now) {
+    @contents(now) == before.contents(was)
+  }
+}
+
+pub spec fn Region.has_same_buffer(self, before: Region, span: Span) -> Bool {
+  every at in span.start..span.start + span.pages { @contents(at) == before.contents(at) }
+}
+
 // No page has come or gone, or has gained or lost a pin.
 pub spec fn Region.has_same_pages(self, before: Region) -> Bool {
   every handle: Handle {
@@ -179,23 +200,3 @@ pub spec fn Region.work_for(self, copies: Int) -> Int {
 
 // A limit on the work of choosing or releasing a span, which copies no page.
 pub spec fn Region.work_for_span(self) -> Int { 100 * @layout.reserve_pages + 200 }
-
-// Nothing has changed but bytes.
-pub spec fn Region.has_same_records(self, before: Region) -> Bool {
-  @layout == before.layout and @table == before.table and @occupancy == before.occupancy
-}
-
-// If a page was there before and still is, it has the bytes that it had.
-pub spec fn Region.has_same_bytes(self, before: Region, handle: Handle) -> Bool {
-  if before.place(handle) is some(was) and @place(handle) is some(now) {
-    @contents(now) == before.contents(was)
-  }
-}
-
-pub spec fn Region.has_same_buffer(self, before: Region, span: Span) -> Bool {
-  every at in span.start..span.start + span.pages { @contents(at) == before.contents(at) }
-}
-
-pub spec fn Region.is_clear(self, span: Span) -> Bool {
-  every handle: Handle { not @is_in(span, handle) }
-}

@@ -3,6 +3,7 @@
 
 pub module
 
+// rules.stet defines the words that the claims use.
 part rules, proofs/region
 
 import cost
@@ -88,6 +89,8 @@ pub unique type Region {
     if fails { identical(self, old self) }
   }
   claim every method except [bytes, buffer, begin_clearing, release] { @has_same_spans(old self) }
+
+  // Only these calls copy at all, and each has its own limit.
   claim every pub method except [bytes, buffer, allocate_unmovable, pin_long_term, step] {
     Memory.copy_page never called
   }
@@ -269,6 +272,7 @@ pub fn Region.begin_clearing(edit self, pages: Count, alignment: Count = 1) -> S
     before.has_place_for(start, pages, alignment)
   }
 
+  // It's refused only if no span fits, or the borrowers would have nowhere to go.
   claim if not is_possible {
     fails :no_span
   } else if before.available() < pages {
@@ -281,6 +285,7 @@ pub fn Region.begin_clearing(edit self, pages: Count, alignment: Count = 1) -> S
     result.pages == pages and before.has_place_for(result.start, pages, alignment)
   }
 
+  // No span that it could have chosen is cheaper.
   claim if succeeds {
     every other in 0..@layout.pages {
       if before.has_place_for(other, pages, alignment) {
@@ -334,14 +339,17 @@ pub fn Region.step(edit self, span: Span, budget: Budget) -> Progress {
 
   claim if before.holds(span) { @is_true_of(span, result.status) }
   claim (result.status == :cleared) == (result.remaining == 0)
-  claim if before.holds(span) { occupancy.foreign_span never called }
-  claim @has_same_pages(old self) and @available() == (old self).available()
-  claim Memory.copy_page.calls.size == result.copied and cost.steps() <= @work_for(result.copied)
-  claim never panics except [occupancy.foreign_span]
-  claim never allocates
+  claim if result.status == :under_way { result.copied == budget }
+
+  // It keeps to its budget, however the copies are counted.
   claim Region.move.calls.size == result.copied and result.copied <= budget
   claim Region.exchange never called
-  claim if result.status == :under_way { result.copied == budget }
+  claim Memory.copy_page.calls.size == result.copied and cost.steps() <= @work_for(result.copied)
+
+  claim @has_same_pages(before) and @available() == before.available()
+  claim if before.holds(span) { occupancy.foreign_span never called }
+  claim never panics except [occupancy.foreign_span]
+  claim never allocates
 
   closed = @occupancy.span_at(span.start)
   proof span_is_closed(@occupancy, closed.start, closed.end)
@@ -432,7 +440,7 @@ fn Region.move_out_of_reserve(edit self, from: Size) fails Refusal {
   }
 }
 
-// Occupancy checks that the page is loose and its destination is free before a byte is copied.
+// Moves a loose page to a free position.
 fn Region.move(edit self, from: Size, to: Size) {
   proved require @occupancy.cell(from) == :loose and @occupancy.is_open(to)
 
