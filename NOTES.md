@@ -32,3 +32,5 @@
 - A step with a budget of 0 copies nothing, and only reports. A negative budget, or a span's size or
   alignment below 1, is the caller's mistake, and panics.
 - A region has at most 2^32 pages. Its reserve may lie anywhere in it, and may be empty.
+- A region panics at its 2^63rd allocation, since counting from 1 again could bring a freed handle
+  back to life.

@@ -70,20 +70,44 @@ region. A call that's refused fails with a `Refusal`, and changes nothing.
   Nothing ties them to it. A region has one owner, and no lock.
 
 ## What's proved, and what's tested
-These are proved, for every call that returns:
-- A step makes no more moves than its budget, and reports how many it made. It says that it's still
-  under way only if it used the whole budget.
-- A move copies one page's exact bytes, and changes no others. When two pages change places, each
-  keeps its bytes. That a handle follows its page is only tested.
-- A new unmovable page is placed outside the reserve. That it stays there is only tested.
+These are proved for every layout. [video_reserve.stet](video_reserve.stet) has the claims on each
+call, in words that [rules.stet](rules.stet) defines, and [proved.stet](proved.stet) has those on
+writes and on any sequence of calls.
+
+- **Pages keep their contents.** A handle reads the same bytes wherever its page moves, until you
+  write to the page or free it. A freed page's handle never reaches another page.
+- **No memory has two owners.** A write to a page or a buffer changes no other page or buffer, and
+  no call changes a buffer. A buffer is withheld just while its span has a borrower.
+- **The reserve can be taken back.** An unmovable page is never in it, and nor is a page with a
+  long-term pin. A pinned or unmovable page never moves.
+- **A span gets no new borrowers** until it's released, and all of it is then available again.
+- **The span is the cheapest** that's aligned, in the reserve and clear of those that are held. It
+  has the fewest pinned pages, then the fewest pages, and then the lowest start.
+- **A step moves as many unpinned borrowers as its budget allows,** and no other page, so only a pin
+  can keep a span from clearing. Its `copied`, `remaining` and `status` are true.
+- **No call copies more than the table above says.** Each call that changes a region also has a
+  limit on its work, which has no room for another copy if pages are large enough. That's counted in
+  Stet's model of steps, and isn't a time.
+- **A call is refused only for cause:** too little room, no place for it, a pin, or a freed handle.
+  It then changes nothing. `available()` is 0 just when a movable page would be refused.
+- **Once a region is made, no call panics,** short of 2^63 allocations or 2^56 pins on one page.
 - Allocating, freeing, pinning, unpinning and stepping never ask the heap for memory.
 
-Each move also checks, as it runs, that its page is marked as movable and its destination as free.
+The proofs stop at the region's edge. They suppose that each pin and span goes back to the region
+that made it, and they don't cover running out of heap. One from another region may panic, or may be
+taken for one of this region's own. A negative budget, or a size or an alignment below 1, is checked
+at run time, and panics.
 
-The rest of the rules in [NOTES.md](NOTES.md) are only tested: no memory has two owners, a pinned
-page stays put, a long-term pin is outside the reserve, a span gets no new borrowers, a step's report
-is true, and the chosen span is the cheapest and does clear. Random sessions are compared with a
-plain version of the allocator, and others are watched for harm to any page or buffer.
+These are only tested:
+- Which free position a page gets, and which page is sent into the reserve to make room.
+- Which `Refusal` or `BadLayout` a call fails with, and the n in `:short_of(n)`. For
+  `begin_clearing`, both are proved.
+- The default page size, and some of the failures' messages.
+- That the compiler refuses to copy a pin, a span or a region. The proof about sequences of calls
+  relies on that, and [test/misuse.sh](test/misuse.sh) checks it.
+
+The tests also compare random sessions with a plain version of the allocator, watch others for harm
+to any page or buffer, and try spans as long as real frames.
 
 ## Speed
 [bench/main.stet](bench/main.stet) uses a region of 2 GiB with a reserve of 512 MiB. These times are
