@@ -85,12 +85,12 @@ writes and on any sequence of calls.
   has the fewest pinned pages, then the fewest pages, and then the lowest start.
 - **A step moves as many unpinned borrowers as its budget allows,** and no other page, so only a pin
   can keep a span from clearing. Its `copied`, `remaining` and `status` are true.
-- **No call copies more than the table above says.** Each call that changes a region also has a
-  limit on its work, which has no room for another copy if pages are large enough. That's counted in
-  Stet's model of steps, and isn't a time.
+- **No call copies more than the table above says.** That counts the calls of the two functions in
+  [core/memory.stet](core/memory.stet) that copy. No code outside that file can copy uncounted.
 - **A call is refused only for cause:** too little room, no place for it, a pin, or a freed handle.
   It then changes nothing. `available()` is 0 just when a movable page would be refused.
-- **Once a region is made, no call panics,** short of 2^63 allocations or 2^56 pins on one page.
+- **Once a region is made, every call ends and none panics,** short of 2^63 allocations or 2^56 pins
+  on one page.
 - Allocating, freeing, pinning, unpinning and stepping never ask the heap for memory.
 
 The proofs stop at the region's edge. They suppose that each pin and span goes back to the region
@@ -102,6 +102,9 @@ These are only tested:
 - Which free position a page gets, and which page is sent into the reserve to make room.
 - Which `Refusal` or `BadLayout` a call fails with, and the n in `:short_of(n)`. For
   `begin_clearing`, both are proved.
+- That core/memory.stet makes no needless copy of its own. It's proved to change only the right
+  bytes, but bytes could be copied onto themselves, and the test only notices work that grows with
+  the region.
 - The default page size, and some of the failures' messages.
 - That the compiler refuses to copy a pin, a span or a region. The proof about sequences of calls
   relies on that, and [test/misuse.sh](test/misuse.sh) checks it.

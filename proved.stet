@@ -85,6 +85,11 @@ pub fn write_buffer(edit region: Region, span: Span, contents: [u8]) {
   if edit region.buffer(span) is some(bytes) and bytes.size == contents.size {
     bytes.copy_from(contents)
   }
+
+  // The write stays in the span, where there's no page and no other span.
+  prove every at: Int {
+    span.start <= at < span.start + span.pages or region.contents(at) == before.contents(at)
+  }
 }
 
 // A region, with every pin and span that it has given out. Since those can't be copied or forged,
@@ -167,7 +172,8 @@ pub fn Session.run(edit self, calls: [Call]) {
     if before.has_freed(page) { @region.bytes(page) is none }
   }
 
-  // Nothing panics, short of 2^63 allocations or 2^56 pins on one page.
+  // Every call ends, and none panics, short of 2^63 allocations or 2^56 pins on one page.
+  claim terminates
   claim never panics except [
     page_table.next_serial,
     video_reserve.one_more_pin,

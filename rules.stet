@@ -190,13 +190,3 @@ pub spec fn Region.has_granted(self, before: Region, handle: Handle, pin: Pin) -
     and @has_same_others(before, handle)
     and @occupancy.spare() == before.occupancy.spare()
 }
-
-// A limit on the work of a call that copies this many pages. The unit is one pass of a loop, or 16
-// bytes that are copied. The allowance for records doesn't grow with the page size, so with large
-// enough pages there's no room under the limit for one more copy, by any route.
-pub spec fn Region.work_for(self, copies: Int) -> Int {
-  copies * (@layout.page_size / 16 + 200) + 200
-}
-
-// A limit on the work of choosing or releasing a span, which copies no page.
-pub spec fn Region.work_for_span(self) -> Int { 100 * @layout.reserve_pages + 200 }

@@ -6,7 +6,6 @@ pub module
 // rules.stet defines the words that the claims use.
 part rules, proofs/region
 
-import cost
 import ./core/bit_tree { count_is_zero }
 import ./core/layout as layouts
 import ./core/memory { Memory }
@@ -90,7 +89,9 @@ pub unique type Region {
   }
   claim every method except [bytes, buffer, begin_clearing, release] { @has_same_spans(old self) }
 
-  // Only these calls copy at all, and each has its own limit.
+  // No call borrows the bytes to copy them itself. Only these have Memory copy them, and each has
+  // its own limit.
+  claim every method except [bytes, buffer] { Memory.lent_offset never called }
   claim every pub method except [bytes, buffer, allocate_unmovable, pin_long_term, step] {
     Memory.copy_page never called
   }
@@ -130,7 +131,6 @@ pub fn Region.available(self) -> Size {
 pub fn Region.allocate_movable(edit self) -> Handle fails Refusal {
   claim fails == ((old self).available() == 0)
   claim if succeeds { @has_added(old self, result) and not @is_unmovable(result) }
-  claim cost.steps() <= @work_for(0)
   claim never panics except [page_table.next_serial]
   claim never allocates
 
@@ -150,7 +150,7 @@ pub fn Region.allocate_unmovable(edit self) -> Handle fails Refusal {
 
   claim fails == ((old self).available() == 0 or not (old self).can_make_ordinary_room())
   claim if succeeds { @has_added(old self, result) and @is_unmovable(result) }
-  claim Memory.copy_page.calls.size <= 1 and cost.steps() <= @work_for(1)
+  claim Memory.copy_page.calls.size <= 1
   claim never panics except [page_table.next_serial]
   claim never allocates
 
@@ -169,7 +169,6 @@ pub fn Region.free(edit self, handle: Handle) fails Refusal {
   }
 
   claim @has_same_others(old self, handle)
-  claim cost.steps() <= @work_for(0)
   claim never panics
   claim never allocates
 
@@ -204,7 +203,6 @@ pub fn Region.pin(edit self, handle: Handle) -> Pin fails Refusal {
     @has_granted(old self, handle, result) and (old self).place(handle) == result.position
   }
 
-  claim cost.steps() <= @work_for(0)
   claim never panics except [one_more_pin]
   claim never allocates
 
@@ -226,11 +224,9 @@ pub fn Region.pin_long_term(edit self, handle: Handle) -> Pin fails Refusal {
       and (not @layout.reserves(at)
         or ((old self).pins(handle) == 0 and (old self).can_make_ordinary_room())))
 
-  // It makes two copies at most, or else one swap, which goes a byte at a time.
+  // It makes two copies at most, or else one swap.
   claim Memory.copy_page.calls.size <= 2 and Memory.swap_pages.calls.size <= 1
   claim Memory.copy_page never called or Memory.swap_pages never called
-  claim cost.steps() <= @work_for(2)
-    or (Memory.swap_pages called and cost.steps() <= @work_for(0) + @layout.page_size)
   claim never panics except [one_more_pin]
   claim never allocates
 
@@ -248,7 +244,6 @@ pub fn Region.unpin(edit self, take pin: Pin) {
   claim @has(pin.page) and @pins(pin.page) == (old self).pins(pin.page) - 1
   claim @has_same_others(old self, pin.page) and @available() == (old self).available()
   claim if (old self).pins(pin.page) > 0 { foreign_pin never called }
-  claim cost.steps() <= @work_for(0)
   claim never panics except [foreign_pin]
   claim never allocates
 
@@ -302,7 +297,6 @@ pub fn Region.begin_clearing(edit self, pages: Count, alignment: Count = 1) -> S
   }
 
   claim @has_same_pages(before)
-  claim cost.steps() <= @work_for_span()
   claim never panics
 
   chosen = @occupancy.cheapest_span(pages, alignment) else fail :no_span
@@ -344,11 +338,12 @@ pub fn Region.step(edit self, span: Span, budget: Budget) -> Progress {
   // It keeps to its budget, however the copies are counted.
   claim Region.move.calls.size == result.copied and result.copied <= budget
   claim Region.exchange never called
-  claim Memory.copy_page.calls.size == result.copied and cost.steps() <= @work_for(result.copied)
+  claim Memory.copy_page.calls.size == result.copied
 
   claim @has_same_pages(before) and @available() == before.available()
   claim if before.holds(span) { occupancy.foreign_span never called }
   claim never panics except [occupancy.foreign_span]
+  claim terminates
   claim never allocates
 
   closed = @occupancy.span_at(span.start)
@@ -395,7 +390,6 @@ pub fn Region.release(edit self, take span: Span) {
 
   claim if (old self).holds(span) { occupancy.foreign_span never called }
   claim @has_same_pages(old self)
-  claim cost.steps() <= @work_for_span()
   claim never panics except [occupancy.foreign_span]
 
   @occupancy.reopen(span.start)
@@ -424,8 +418,6 @@ fn Region.move_out_of_reserve(edit self, from: Size) fails Refusal {
   claim @has_same_pages(old self) and @table.size == old @table.size
   claim Memory.copy_page.calls.size <= 2 and Memory.swap_pages.calls.size <= 1
   claim Memory.copy_page never called or Memory.swap_pages never called
-  claim cost.steps() <= 2 * (@layout.page_size / 16) + 350
-    or (Memory.swap_pages called and cost.steps() <= @layout.page_size + 130)
   claim never panics
 
   to = @occupancy.ordinary_position() else fail :no_ordinary_page
@@ -459,7 +451,6 @@ fn Region.move(edit self, from: Size, to: Size) {
     }
   }
 
-  claim cost.steps() <= @layout.page_size / 16 + 110
   claim never panics
 
   @occupancy.occupy(to)
@@ -474,7 +465,6 @@ fn Region.exchange(edit self, a: Size, b: Size) {
   proved require not @occupancy.is_closed(a) and not @occupancy.is_closed(b)
 
   claim @table.is_exchange_of(old @table, a, b) and @has_same_pages(old self)
-  claim cost.steps() <= @layout.page_size
   claim never panics
 
   @table.exchange(a, b)

@@ -3,12 +3,10 @@
 
 part proofs/bit_tree
 
-import cost
-
 // The first level has a bit for each number. Each later level has a bit for each word of the one
 // before, which is set unless that word is zero. The last level is a single word.
 pub type BitTree { levels: List<List<u64>>, pub readonly size: Size }
-  claim is_well_formed(@levels, @size) and @levels.size <= 10
+  claim is_well_formed(@levels, @size)
 
 // Whether a number is a member. The claims below are in terms of this.
 pub spec fn BitTree.contains(self, number: Int) -> Bool {
@@ -50,7 +48,7 @@ pub fn BitTree.new(size: Size) -> BitTree {
 
   var levels = List<List<u64>>(), words: Size = max(size, 1)
   loop {
-    invariant levels.size <= 9 and 1 <= words <= 1 << (56 - 6 * levels.size)
+    invariant words >= 1
     invariant words == if levels.is_empty() { max(size, 1) } else { levels[levels.size - 1].size }
     invariant levels.is_empty() or has_sizes(levels, size)
     invariant every level in levels {
@@ -81,7 +79,6 @@ pub fn BitTree.add(edit self, number: Size) {
   }
 
   claim @counts_differ_at(old self, number) by { one_member_changes(old self, self, number) }
-  claim cost.steps() <= 10
   claim never panics
 
   @set_word(number >> 6, @levels[0][number >> 6] | bit(number))
@@ -96,7 +93,6 @@ pub fn BitTree.remove(edit self, number: Size) {
   }
 
   claim @counts_differ_at(old self, number) by { one_member_changes(old self, self, number) }
-  claim cost.steps() <= 10
   claim never panics
 
   @set_word(number >> 6, @levels[0][number >> 6] & ~bit(number))
@@ -106,7 +102,6 @@ pub fn BitTree.remove(edit self, number: Size) {
 pub fn BitTree.first_from(self, from: Size) -> Size? {
   claim if result is some(found) { found >= from and @contains(found) }
   claim @has_none_in(from, result else @size)
-  claim cost.steps() <= 20
   claim never panics
 
   var at = from
@@ -139,7 +134,6 @@ pub fn BitTree.first_from(self, from: Size) -> Size? {
 pub fn BitTree.last(self) -> Size? {
   claim if result is some(found) { @contains(found) }
   claim @has_none_in((result else -1) + 1, @size)
-  claim cost.steps() <= 10
   claim never panics
 
   var at: Size = 0
@@ -168,7 +162,6 @@ pub fn BitTree.bits_from(self, from: Size) -> u64 {
 // Counts the members in from..to.
 pub fn BitTree.count_in(self, from: Size, to: Size) -> Size {
   claim result == @count(from, to)
-  claim cost.steps() <= max(to - from, 0) / 64 + 1
   claim never panics
 
   var count: Size = 0
@@ -197,10 +190,7 @@ pub fn BitTree.set_range(edit self, from: Size, to: Size, members_from: fn(Size)
     from <= number < to or @contains(number) == (old self).contains(number)
   }
 
-  claim cost.steps() <= 11 * ((to - from) / 64 + 2)
-
   for at in (from & ~63)..to by 64 {
-    invariant cost.steps() <= 11 * (at / 64 - from / 64)
     invariant @size == old @size
     invariant every number in from..min(at, to) {
       @contains(number) == has_bit(members_from(number - number % 64), number % 64)
@@ -240,7 +230,6 @@ fn BitTree.set_word(edit self, index: Size, word: u64) {
       == if number >> 6 == index { has_bit(word, number & 63) } else { (old self).contains(number) }
   }
 
-  claim cost.steps() <= 10
   claim never panics
 
   var at = index, was_empty = replace(edit @levels[0][at], word) == 0

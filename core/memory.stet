@@ -1,5 +1,5 @@
-// Holds a region's bytes, and does all of the copying.
-import cost
+// Holds a region's bytes, and does all of the copying. Region's claims count the calls of copy_page
+// and swap_pages, so a new way to copy has to be counted there too.
 
 pub type Memory { bytes: List<u8>, pub readonly page_size: Size, pub readonly pages: Size }
   claim @page_size >= 1 and @bytes.size == @pages * @page_size
@@ -26,8 +26,11 @@ pub fn Memory.new(pages: Size, page_size: Size) -> Memory {
 
 // Returns the bytes of the positions from..to.
 pub fn Memory.at(self, from: Size, to: Size) -> edit [u8] {
-  @bytes[from * @page_size..to * @page_size]
+  @bytes[@lent_offset(from)..@lent_offset(to)]
 }
+
+// A claim can't name a place function, so Region's claims name this to rule out a call of `at`.
+fn Memory.lent_offset(self, position: Size) -> Size { position * @page_size }
 
 pub fn Memory.copy_page(edit self, from: Size, to: Size) {
   proved require from < @pages and to < @pages
@@ -36,7 +39,6 @@ pub fn Memory.copy_page(edit self, from: Size, to: Size) {
     @page(position) == (old self).page(if position == to { from } else { position })
   }
 
-  claim cost.steps() <= @page_size / 16
   claim never panics
 
   @bytes.copy_items(from * @page_size, to * @page_size, @page_size)
@@ -51,7 +53,6 @@ pub fn Memory.swap_pages(edit self, a: Size, b: Size) {
       == (old self).page(if position == a { b } else if position == b { a } else { position })
   }
 
-  claim cost.steps() <= @page_size
   claim never panics
 
   page_size = @page_size

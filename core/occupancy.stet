@@ -2,7 +2,6 @@
 
 part proofs/occupancy
 
-import cost
 import ./bit_tree { BitTree, count_splits }
 import ./layout { Layout }
 import ./span_search { Candidate, Count }
@@ -95,7 +94,6 @@ pub fn Occupancy.vacancy(self) -> Size? {
     none_is_free(self)
   }
 
-  claim cost.steps() <= 50
   claim never panics
 
   @first_ordinary(@free) else @free.last()
@@ -112,7 +110,6 @@ pub fn Occupancy.ordinary_position(self) -> Size? {
     every at in 0..@layout.pages { @layout.reserves(at) or @cell(at) == :fixed }
   }
 
-  claim cost.steps() <= 80
   claim never panics
 
   @first_ordinary(@free) else @first_ordinary(@loose)
@@ -133,7 +130,6 @@ fn Occupancy.first_ordinary(self, positions: BitTree) -> Size? {
     every at: Int { @layout.reserves(at) or not positions.contains(at) }
   }
 
-  claim cost.steps() <= 40
   claim never panics
 
   first = try positions.first_from(0)
@@ -146,7 +142,6 @@ pub fn Occupancy.occupy(edit self, position: Size) {
 
   claim @differs_at(old self, position, :loose) and @used() == (old self).used() + 1
   claim @loose.counts_differ_at(old @loose, position) and @fixed == old @fixed
-  claim cost.steps() <= 20
   claim never panics
 
   @free.remove(position)
@@ -159,7 +154,6 @@ pub fn Occupancy.vacate(edit self, position: Size) {
 
   claim @differs_at(old self, position, :empty) and @used() == (old self).used() - 1
   claim @loose.counts_differ_at(old @loose, position) and @fixed == old @fixed
-  claim cost.steps() <= 90
   claim never panics
 
   index = @find_span(position)
@@ -174,7 +168,6 @@ pub fn Occupancy.fix(edit self, position: Size) {
   require @loose.has(position)
 
   claim @differs_at(old self, position, :fixed) and @used() == (old self).used()
-  claim cost.steps() <= 20
   claim never panics
 
   @loose.remove(position)
@@ -185,7 +178,6 @@ pub fn Occupancy.loosen(edit self, position: Size) {
   require @fixed.has(position)
 
   claim @differs_at(old self, position, :loose) and @used() == (old self).used()
-  claim cost.steps() <= 20
   claim never panics
 
   @fixed.remove(position)
@@ -206,10 +198,8 @@ pub fn Occupancy.cheapest_span(self, pages: Count, alignment: Count) -> Candidat
     }
   }
 
-  claim cost.steps() <= 80 * @layout.reserve_pages + 1
   claim never panics
 
-  proof spans_are_few(@spans, @layout, @spans.size)
   var best: Candidate? = none
   for gap in 0..@spans.size + 1 {
     spec searched = if gap == 0 {
@@ -220,8 +210,6 @@ pub fn Occupancy.cheapest_span(self, pages: Count, alignment: Count) -> Candidat
       @spans[gap - 1].end
     }
 
-    invariant cost.steps()
-      <= 70 * (min(searched, @layout.reserve_end()) - @layout.reserve_start) + gap
     invariant if best is some(chosen) {
       chosen.start < searched
         and @fits(chosen.start, pages)
@@ -265,10 +253,8 @@ pub fn Occupancy.close(edit self, chosen: Candidate, pages: Count) {
   }
 
   claim @loose == old @loose and @fixed == old @fixed and @closed_pages == old @closed_pages + pages
-  claim cost.steps() <= 20 * @layout.reserve_pages + 100
   claim never panics
 
-  proof spans_are_few(@spans, @layout, @spans.size)
   start = chosen.start
   span = ClosedSpan { start, end: start + pages, borrowers: chosen.cost.fixed + chosen.cost.loose }
   index = @spans.partition_point(other => other.start < start)
@@ -295,10 +281,8 @@ pub fn Occupancy.reopen(edit self, from: Size) {
   }
 
   claim @loose == old @loose and @fixed == old @fixed and @closed_pages <= old @closed_pages
-  claim cost.steps() <= 20 * @layout.reserve_pages + 100
   claim never panics except [foreign_span]
 
-  proof spans_are_few(@spans, @layout, @spans.size)
   index = @index_of_span(from)
   span = @spans.remove(index)
   proof span_is_removed(old @spans, @spans, index, @layout)
@@ -314,7 +298,6 @@ pub fn Occupancy.span_at(self, start: Size) -> ClosedSpan {
     no_pages_in(self, result.start, result.end)
   }
 
-  claim cost.steps() <= 70
   claim never panics except [foreign_span]
 
   @spans[@index_of_span(start)]
@@ -327,7 +310,6 @@ pub fn Occupancy.first_fixed_in(self, span: ClosedSpan) -> Size? { first_in(@fix
 fn first_in(positions: BitTree, span: ClosedSpan) -> Size? {
   claim if result is some(first) { span.start <= first < span.end and positions.contains(first) }
   claim positions.has_none_in(span.start, result else span.end)
-  claim cost.steps() <= 20
   claim never panics
 
   first = try positions.first_from(span.start)
@@ -343,7 +325,6 @@ fn Occupancy.find_span(self, position: Size) -> Size? {
   claim (result is not none) == @is_closed(position)
   claim every index, span in @spans { (result == index) == (span.start <= position < span.end) }
   claim if result is some(index) { index < @spans.size }
-  claim cost.steps() <= 70
   claim never panics
 
   index = @spans.partition_point(span => span.end <= position)

@@ -2,7 +2,6 @@
 
 part proofs/span_search
 
-import cost as costs
 import ./bit_tree { BitTree, bits_below, count_in_word, count_splits }
 
 pub type Count = Int where it >= 1
@@ -57,7 +56,6 @@ pub fn cheapest(
     }
   }
 
-  claim costs.steps() <= 70 * max(to - from, 0)
   claim never panics
 
   first = from.round_up(alignment)

@@ -34,3 +34,22 @@ test "a full reserve in the middle of a large region clears with every page inta
     expect region.bytes(page)?.le32(0) == if was_freed { none } else { some(u32(number)) }
   }
 }
+
+// The proofs count a call's copies, and can't see how much work one copy is. This takes a moment,
+// but it would run out of time if each copy or swap went over all 64 MiB.
+test "the work of a copy doesn't grow with the region" {
+  var region = Region.new(Layout { pages: 16_384, reserve_start: 8192, reserve_pages: 8192 })
+  var pages = List<Handle>()
+  for _ in 0..16_384 { pages.push(region.allocate_movable()) }
+
+  // With nothing free, each long-term pin swaps a borrower with the page at position 0.
+  for turn in 0..2000 {
+    pin = region.pin_long_term(pages[if turn % 2 == 0 { 8192 } else { 0 }])
+    expect pin.position == 0
+    region.unpin(pin)
+  }
+
+  for page in pages[..8192] { region.free(page) }
+  span = region.begin_clearing(8192)
+  for steps in 1..=8192 { expect region.step(span, 1).remaining == 8192 - steps }
+}

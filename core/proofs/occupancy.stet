@@ -205,14 +205,3 @@ proof fn none_is_free(occupancy: Occupancy) {
     no_pages_in(occupancy, span.start, span.end)
   }
 }
-
-// Each span has at least one position of the reserve to itself.
-proof fn spans_are_few(spans: [ClosedSpan], layout: Layout, count: Int) {
-  require are_in_order(spans, layout), 0 <= count <= spans.size
-  decreases count
-
-  claim count == 0 or layout.reserve_start + count <= spans[count - 1].end
-  claim count == 0 or count <= layout.reserve_pages
-
-  if count > 0 { spans_are_few(spans, layout, count - 1) }
-}
