@@ -29,12 +29,15 @@ pub proof fn buffer_is_contents(region: Region, span: Span) {
   }
 }
 
-// No memory has two owners: two pages are never at one position, and two spans never overlap.
-pub proof fn owners_are_apart(region: Region, a: Handle, b: Handle, first: Span, second: Span) {
+// Two pages are never at one position.
+pub proof fn pages_are_apart(region: Region, a: Handle, b: Handle) {
   claim if region.position(a) is some(at) {
     at < region.layout.pages and (a == b or region.position(b) != at)
   }
+}
 
+// Two spans never overlap.
+pub proof fn spans_are_apart(region: Region, first: Span, second: Span) {
   claim if region.holds(first) and region.holds(second) {
     first.start + first.pages <= second.start
       or second.start + second.pages <= first.start
@@ -76,6 +79,9 @@ pub fn write_buffer(edit region: Region, span: Span, contents: [u8]) {
   claim every page: Handle { region.has_same_bytes(before, page) }
   claim every other: Span {
     if before.holds(other) and other.start != span.start { region.has_same_buffer(before, other) }
+  } by {
+    // The other span has none of this one's positions.
+    spans_are_apart(before, span, other)
   }
 
   claim region.has_same_records(before)

@@ -48,7 +48,6 @@ pub fn BitTree.new(size: Size) -> BitTree {
 
   var levels = List<List<u64>>(), words: Size = max(size, 1)
   loop {
-    invariant words >= 1
     invariant words == if levels.is_empty() { max(size, 1) } else { levels[levels.size - 1].size }
     invariant levels.is_empty() or has_sizes(levels, size)
     invariant every level in levels {
@@ -106,6 +105,7 @@ pub fn BitTree.first_from(self, from: Size) -> Size? {
 
   var at = from
   for height, level in @levels {
+    // The search passes over no member on its way up.
     invariant is_lower_bound(self, from, height, at)
     invariant height < @levels.size or @has_none_in(from, @size)
 

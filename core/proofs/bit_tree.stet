@@ -149,7 +149,6 @@ proof fn descend_to_first(tree: BitTree, from: Size, height: Int, at: Size) {
   claim at < level.size and is_lower_bound(tree, from, height, first) and is_set(level, first)
 
   members_are_summarized(tree, height)
-  prove summarizes(tree.levels[height + 1], level)
 }
 
 proof fn descend_to_last(tree: BitTree, height: Int, at: Size) {
@@ -165,7 +164,6 @@ proof fn descend_to_last(tree: BitTree, height: Int, at: Size) {
   }
 
   members_are_summarized(tree, height)
-  if height + 1 < tree.levels.size { prove summarizes(tree.levels[height + 1], level) }
 
   ends_of_word(level[at])
 }
