@@ -94,9 +94,9 @@ writes and on any sequence of calls.
 - Allocating, freeing, pinning, unpinning and stepping never ask the heap for memory.
 
 The proofs stop at the region's edge. They suppose that each pin and span goes back to the region
-that made it, and they don't cover running out of heap. One from another region may panic, or may be
-taken for one of this region's own. A negative budget, or a size or an alignment below 1, is checked
-at run time, and panics.
+that made it. One from another region may panic, or may be taken for one of this region's own. They
+don't cover running out of heap. A negative budget, or a size or an alignment below 1, is checked at
+run time, and panics.
 
 These are only tested:
 - Which free position a page gets, and which page is sent into the reserve to make room.
