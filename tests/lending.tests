@@ -15,6 +15,11 @@ test "a layout that makes no sense is refused" {
   expect Region.new(layout(4, 8, 0, Int.max_value())) fails :reserve_outside_region
 }
 
+test "a page that's too large is refused, even in a region that has no pages" {
+  expect Region.new(layout(each(Int.max_value(), (1 << 48) + 1), 0, 0, 0)) fails :too_large
+  expect Region.new(layout(1 << 48, 0, 0, 0)) succeeds
+}
+
 test "a page has 4096 bytes unless the layout gives another size" {
   var region = Region.new(Layout { pages: 3, reserve_start: 1, reserve_pages: 2 })
   page = region.allocate_movable()
