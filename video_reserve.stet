@@ -107,6 +107,9 @@ pub fn Region.new(layout: Layout) -> Region fails BadLayout {
     every handle: Handle { not result.has(handle) }
   }
 
+  claim terminates
+  claim never panics
+
   if layout.problem() is some(problem) { fail problem }
 
   Region {
