@@ -16,7 +16,7 @@ pub BadLayout is Shown {
     match self {
       :page_size_below_one => "a page needs at least one byte"
       :negative_count => "a number of pages can't be negative"
-      :too_large => "a region has at most 2^32 pages and 2^48 bytes"
+      :too_large => "a region has at most 2^32 pages, and a region or a page at most 2^48 bytes"
       :reserve_outside_region => "the reserve has to lie inside the region"
     }
   }
@@ -26,7 +26,7 @@ pub BadLayout is Shown {
 const max_bytes = 1 << 48
 
 pub spec fn Layout.is_valid(self) -> Bool {
-  @page_size >= 1
+  1 <= @page_size <= 1 << 48
     and 0 <= @pages <= 1 << 32
     and @pages * @page_size <= 1 << 48
     and @reserve_start >= 0
@@ -47,7 +47,7 @@ pub fn Layout.problem(self) -> BadLayout? {
     :page_size_below_one
   } else if @pages < 0 or @reserve_pages < 0 {
     :negative_count
-  } else if @pages > max_pages or @pages > max_bytes / @page_size {
+  } else if @pages > max_pages or @page_size > max_bytes or @pages > max_bytes / @page_size {
     :too_large
   } else if not 0 <= @reserve_start <= @pages - @reserve_pages {
     :reserve_outside_region

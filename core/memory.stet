@@ -17,9 +17,10 @@ pub spec fn Memory.page(self, position: Int) -> [u8] {
 }
 
 pub fn Memory.new(pages: Size, page_size: Size) -> Memory {
-  proved require page_size >= 1
+  proved require page_size >= 1 and pages * page_size <= 1 << 48
 
   claim result.pages == pages and result.page_size == page_size
+  claim never panics
 
   Memory { bytes: List.filled(pages * page_size, u8(0)), page_size, pages }
 }
