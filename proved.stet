@@ -29,6 +29,13 @@ pub proof fn buffer_is_contents(region: Region, span: Span) {
   }
 }
 
+// `buffer` panics unless the region holds just that span, so it never lends another's bytes.
+pub fn has_buffer(region: Region, span: Span) -> Bool {
+  claim region.holds(span)
+
+  region.buffer(span) is not none
+}
+
 // Two pages are never at one position.
 pub proof fn pages_are_apart(region: Region, a: Handle, b: Handle) {
   claim if region.position(a) is some(at) {

@@ -18,6 +18,11 @@ pub spec fn Region.pins(self, handle: Handle) -> Int {
   if @table.page(handle) is some(page) { page.pins } else { 0 }
 }
 
+// Whether a pin's page is pinned, at the position that the pin gives.
+pub spec fn Region.is_pinned_as(self, pin: Pin) -> Bool {
+  @pins(pin.page) > 0 and @place(pin.page) == pin.position
+}
+
 pub spec fn Region.is_unmovable(self, handle: Handle) -> Bool {
   @table.page(handle) is some(page) and page.kind == :unmovable
 }

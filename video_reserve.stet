@@ -244,9 +244,12 @@ pub fn Region.pin_long_term(edit self, handle: Handle) -> Pin fails Refusal {
 
 // Ends a pin of either kind. The page may move again once its last pin has ended.
 pub fn Region.unpin(edit self, take pin: Pin) {
+  // It panics unless the page is pinned just where the pin says.
+  claim (old self).is_pinned_as(pin)
+
   claim @has(pin.page) and @pins(pin.page) == (old self).pins(pin.page) - 1
   claim @has_same_others(old self, pin.page) and @available() == (old self).available()
-  claim if (old self).pins(pin.page) > 0 { foreign_pin never called }
+  claim if (old self).is_pinned_as(pin) { foreign_pin never called }
   claim never panics except [foreign_pin]
   claim never allocates
 
@@ -314,27 +317,23 @@ pub fn Region.step(edit self, span: Span, budget: Budget) -> Progress {
   spec before = old self
   spec end = span.start + span.pages
 
+  // It panics unless the region holds just this span.
+  claim before.holds(span)
+
   // It moves as many unpinned borrowers as the budget allows, and no other page.
-  claim if before.holds(span) {
-    result.copied
+  claim result.copied
         == min(budget, before.pages_in(span.start, end) - before.pinned_in(span.start, end))
-      and result.remaining == before.pages_in(span.start, end) - result.copied
-  } by {
+      and result.remaining == before.pages_in(span.start, end) - result.copied by {
     counts_agree(before, span.start, end)
   }
 
-  claim if before.holds(span) {
-    every handle: Handle {
-      before.is_in(span, handle) or @place(handle) == before.place(handle)
-    }
+  claim every handle: Handle {
+    before.is_in(span, handle) or @place(handle) == before.place(handle)
   }
 
   // Its report is true.
-  claim if before.holds(span) { result.remaining == @pages_in(span.start, end) } by {
-    counts_agree(self, span.start, end)
-  }
-
-  claim if before.holds(span) { @is_true_of(span, result.status) }
+  claim result.remaining == @pages_in(span.start, end) by { counts_agree(self, span.start, end) }
+  claim @is_true_of(span, result.status)
   claim (result.status == :cleared) == (result.remaining == 0)
   claim if result.status == :under_way { result.copied == budget }
 
@@ -387,10 +386,7 @@ pub fn Region.buffer(self, span: Span) -> edit [u8]? {
 
 // Lends a span out again, whether playback has ended or was called off before the span was clear.
 pub fn Region.release(edit self, take span: Span) {
-  claim if (old self).holds(span) {
-    (old self).has_closed(self, span) and @available() == (old self).available() + span.pages
-  }
-
+  claim (old self).has_closed(self, span) and @available() == (old self).available() + span.pages
   claim if (old self).holds(span) { occupancy.foreign_span never called }
   claim @has_same_pages(old self)
   claim never panics except [occupancy.foreign_span]
