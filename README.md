@@ -66,8 +66,11 @@ region. A call that's refused fails with a `Refusal`, and changes nothing.
   align each span to its own size, which needn't be a power of two.
 - **Memory isn't zeroed** between owners. Wipe a buffer before you release it if it holds protected
   video.
-- **Give back each pin and span,** and use them and handles only with the region that made them.
-  Nothing ties them to it. A region has one owner, and no lock.
+- **Give back each pin and span,** on a failure's path too. One that's dropped is held for good.
+- **Use handles, pins and spans only with the region that made them.** Nothing ties them to it, and
+  two regions give out the same ones. A pin or a span that matches none of a region's own makes it
+  panic. But one that does match is taken for it, and so is a handle, with no warning.
+- A region has one owner, and no lock.
 
 ## What's proved, and what's tested
 These are proved for every layout. [video_reserve.stet](video_reserve.stet) has the claims on each
@@ -89,14 +92,12 @@ writes and on any sequence of calls.
   [core/memory.stet](core/memory.stet) that copy. No code outside that file can copy uncounted.
 - **A call is refused only for cause:** too little room, no place for it, a pin, or a freed handle.
   It then changes nothing. `available()` is 0 just when a movable page would be refused.
-- **Once a region is made, every call ends and none panics,** short of 2^63 allocations or 2^56 pins
-  on one page.
+- **Every call ends and none panics,** short of 2^63 allocations or 2^56 pins on one page.
 - Allocating, freeing, pinning, unpinning and stepping never ask the heap for memory.
 
 The proofs stop at the region's edge. They suppose that each pin and span goes back to the region
-that made it. One from another region may panic, or may be taken for one of this region's own. They
-don't cover running out of heap. A negative budget, or a size or an alignment below 1, is checked at
-run time, and panics.
+that made it, and each handle too. They don't cover running out of heap, which panics even in
+`Region.new`. A negative budget, or a size or an alignment below 1, is checked at run time, and panics.
 
 These are only tested:
 - Which free position a page gets, and which page is sent into the reserve to make room.

@@ -28,6 +28,8 @@ pub unique type Pin { pub readonly page: Handle, pub readonly position: Size }
 // Keeps a part of the reserve for playback until it's given to `release`. Both fields are in pages.
 pub unique type Span { pub readonly start: Size, pub readonly pages: Size }
 
+fn Span.end(self) -> Int { @start + @pages }
+
 // What a step did: how many pages it copied, and how many borrowers are still in the span.
 pub data Progress { copied: Size, remaining: Size, status: Status }
 
@@ -254,7 +256,7 @@ pub fn Region.unpin(edit self, take pin: Pin) {
   claim never allocates
 
   page = @table.get(pin.page) else foreign_pin()
-  if page.pins == 0 { foreign_pin() }
+  if page.pins == 0 or page.position != pin.position { foreign_pin() }
   @table.set_pins(pin.page, page.pins - 1)
   if page.pins == 1 and page.kind == :movable { @occupancy.loosen(page.position) }
 }
@@ -348,7 +350,7 @@ pub fn Region.step(edit self, span: Span, budget: Budget) -> Progress {
   claim terminates
   claim never allocates
 
-  closed = @occupancy.span_at(span.start)
+  closed = @occupancy.span_at(span.start, span.end())
   proof span_is_closed(@occupancy, closed.start, closed.end)
   var copied: Size = 0
   while copied < budget and @occupancy.first_loose_in(closed) is some(position) {
@@ -379,7 +381,7 @@ fn Region.status(self, span: ClosedSpan) -> Status {
 // Returns the span's own bytes, to read or change in place, or none while it still has a borrower.
 // They start as whatever was there before.
 pub fn Region.buffer(self, span: Span) -> edit [u8]? {
-  closed = @occupancy.span_at(span.start)
+  closed = @occupancy.span_at(span.start, span.end())
   if closed.borrowers > 0 { return none }
   @memory.at(closed.start, closed.end)
 }
@@ -391,7 +393,7 @@ pub fn Region.release(edit self, take span: Span) {
   claim @has_same_pages(old self)
   claim never panics except [occupancy.foreign_span]
 
-  @occupancy.reopen(span.start)
+  @occupancy.reopen(span.start, span.end())
 }
 
 fn Region.check_room(self, pages: Size) fails Refusal {

@@ -265,33 +265,30 @@ pub fn Occupancy.close(edit self, chosen: Candidate, pages: Count) {
 }
 
 // Lends a closed span again. Any borrowers that it still has stay where they are.
-pub fn Occupancy.reopen(edit self, from: Size) {
-  claim every to: Int {
-    if (old self).has_span(from, to) {
-      @closed_pages == old @closed_pages - (to - from)
-        and (every at: Int {
-          @is_closed(at) == ((old self).is_closed(at) and not from <= at < to)
-        })
-        and every start: Int {
-          every end: Int {
-            @has_span(start, end) == ((old self).has_span(start, end) and start != from)
-          }
-        }
+pub fn Occupancy.reopen(edit self, from: Size, to: Int) {
+  claim (old self).has_span(from, to) and @closed_pages == old @closed_pages - (to - from)
+  claim every at: Int {
+    @is_closed(at) == ((old self).is_closed(at) and not from <= at < to)
+  }
+
+  claim every start: Int {
+    every end: Int {
+      @has_span(start, end) == ((old self).has_span(start, end) and start != from)
     }
   }
 
   claim @loose == old @loose and @fixed == old @fixed and @closed_pages <= old @closed_pages
   claim never panics except [foreign_span]
 
-  index = @index_of_span(from)
+  index = @index_of_span(from, to)
   span = @spans.remove(index)
   proof span_is_removed(old @spans, @spans, index, @layout)
   @closed_pages -= span.end - span.start
   @free.set_range(span.start, span.end, at => ~(@loose.bits_from(at) | @fixed.bits_from(at)))
 }
 
-pub fn Occupancy.span_at(self, start: Size) -> ClosedSpan {
-  claim @has_span(result.start, result.end) and result.start <= start < result.end
+pub fn Occupancy.span_at(self, start: Size, end: Int) -> ClosedSpan {
+  claim @has_span(start, end) and result.start == start and result.end == end
   claim result.borrowers == @pages_in(result.start, result.end)
   claim (result.borrowers == 0)
       == (every at in result.start..result.end { @cell(at) == :empty }) by {
@@ -300,7 +297,7 @@ pub fn Occupancy.span_at(self, start: Size) -> ClosedSpan {
 
   claim never panics except [foreign_span]
 
-  @spans[@index_of_span(start)]
+  @spans[@index_of_span(start, end)]
 }
 
 pub fn Occupancy.first_loose_in(self, span: ClosedSpan) -> Size? { first_in(@loose, span) }
@@ -316,7 +313,11 @@ fn first_in(positions: BitTree, span: ClosedSpan) -> Size? {
   if first < span.end { first } else { none }
 }
 
-fn Occupancy.index_of_span(self, start: Size) -> Size { @find_span(start) else foreign_span() }
+fn Occupancy.index_of_span(self, start: Size, end: Int) -> Size {
+  index = @find_span(start) else foreign_span()
+  if @spans[index].start != start or @spans[index].end != end { foreign_span() }
+  index
+}
 
 fn foreign_span() -> never { panic("the span is from another region") }
 
