@@ -107,8 +107,8 @@ These are only tested:
   bytes, but bytes could be copied onto themselves, and the test only notices work that grows with
   the region.
 - The default page size, and some of the failures' messages.
-- That the compiler refuses to copy a pin, a span or a region. The proof about sequences of calls
-  relies on that, and [test/misuse.sh](test/misuse.sh) checks it.
+- That the compiler refuses to copy or forge a pin, a span or a region. The proof about sequences of
+  calls relies on that, and [test/misuse.sh](test/misuse.sh) checks it.
 
 The tests also compare random sessions with a plain version of the allocator, watch others for harm
 to any page or buffer, and try spans as long as real frames.

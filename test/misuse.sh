@@ -1,6 +1,6 @@
 #!/bin/sh
-# A pin, a span or a region that was used twice would break the rules from outside the package, so
-# the compiler has to refuse it. This runs in the package's folder.
+# A pin, a span or a region that was used twice, forged or altered would break the rules from outside
+# the package, so the compiler has to refuse it. This runs in the package's folder.
 set -eu
 
 mkdir -p tmp
@@ -10,7 +10,7 @@ trap 'rm -f "$program"' EXIT
 # Checks a program that holds a pin and a span, and then runs the given statements.
 check() {
   cat > "$program" <<END
-import video_reserve { Layout, Region }
+import video_reserve { Layout, Pin, Region, Span }
 
 fn main() {
   var region = Region.new(Layout { pages: 2, reserve_start: 1, reserve_pages: 1 })
@@ -41,3 +41,9 @@ refused 'region.release(span)' 'moved'
 refused '_ = region.buffer(span)' 'moved'
 refused '_ = region.step(span, 1)' 'moved'
 refused 'var other = copy region; other.free(page); region.free(page)' "can't be copied"
+refused 'region.unpin(Pin { page, position: 0 })' 'private-field'
+refused 'region.release(Span { start: 1, pages: 1 })' 'private-field'
+refused 'var held = region.pin(page); held.page = page; region.unpin(held)' 'private-field'
+refused 'var held = region.pin(page); held.position = 1; region.unpin(held)' 'private-field'
+refused 'var held = region.begin_clearing(1); held.start = 0; region.release(held)' 'private-field'
+refused 'var held = region.begin_clearing(1); held.pages = 2; region.release(held)' 'private-field'
