@@ -93,7 +93,7 @@ writes and on any sequence of calls.
 - **A call is refused only for cause:** too little room, no place for it, a pin, or a freed handle.
   It then changes nothing. `available()` is 0 just when a movable page would be refused.
 - **Every call ends and none panics,** short of 2^63 allocations or 2^56 pins on one page.
-- Allocating, freeing, pinning, unpinning and stepping never ask the heap for memory.
+- Only `Region.new` and `begin_clearing` ask the heap for memory.
 
 The proofs stop at the region's edge. They suppose that each pin and span goes back to the region
 that made it, and each handle too. They don't cover running out of heap, which panics even in

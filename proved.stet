@@ -52,7 +52,7 @@ pub proof fn spans_are_apart(region: Region, first: Span, second: Span) {
   }
 }
 
-// Writing to a page changes no other page, and no buffer.
+// Writing to a page changes no other page and no buffer, and needs no copy on the heap.
 pub fn write_page(edit region: Region, page: Handle, contents: [u8]) {
   spec before = old region
 
@@ -67,13 +67,14 @@ pub fn write_page(edit region: Region, page: Handle, contents: [u8]) {
 
   claim region.has_same_records(before)
   claim never panics
+  claim never allocates
 
   if edit region.bytes(page) is some(bytes) and bytes.size == contents.size {
     bytes.copy_from(contents)
   }
 }
 
-// Writing to a buffer changes no page, and no other buffer.
+// Writing to a buffer changes no page and no other buffer, and needs no copy on the heap.
 pub fn write_buffer(edit region: Region, span: Span, contents: [u8]) {
   proved require region.holds(span)
 
@@ -93,6 +94,7 @@ pub fn write_buffer(edit region: Region, span: Span, contents: [u8]) {
 
   claim region.has_same_records(before)
   claim never panics
+  claim never allocates
 
   proof buffer_is_contents(region, span)
   if edit region.buffer(span) is some(bytes) and bytes.size == contents.size {

@@ -127,6 +127,7 @@ pub fn Region.new(layout: Layout) -> Region fails BadLayout {
 pub fn Region.available(self) -> Size {
   claim result == @occupancy.spare()
   claim never panics
+  claim never allocates
 
   @layout.pages - @table.size - @occupancy.closed_pages
 }
@@ -196,6 +197,7 @@ pub fn Region.bytes(self, handle: Handle) -> edit [u8]? {
 pub fn Region.position(self, handle: Handle) -> Size? {
   claim result == @place(handle)
   claim never panics
+  claim never allocates
 
   Int((try @table.get(handle)).position)
 }
@@ -392,6 +394,7 @@ pub fn Region.release(edit self, take span: Span) {
   claim if (old self).holds(span) { occupancy.foreign_span never called }
   claim @has_same_pages(old self)
   claim never panics except [occupancy.foreign_span]
+  claim never allocates
 
   @occupancy.reopen(span.start, span.end())
 }

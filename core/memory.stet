@@ -1,7 +1,8 @@
 // Holds a region's bytes, and does all of the copying. Region's claims count the calls of copy_page
 // and swap_pages, so a new way to copy has to be counted there too.
 
-pub type Memory { bytes: List<u8>, pub readonly page_size: Size, pub readonly pages: Size }
+// Being unique, it can't be copied whole.
+pub unique type Memory { bytes: List<u8>, pub readonly page_size: Size, pub readonly pages: Size }
   claim @page_size >= 1 and @bytes.size == @pages * @page_size
   claim every method except [at] { @page_size == old @page_size and @pages == old @pages }
 
