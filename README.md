@@ -62,8 +62,10 @@ region. A call that's refused fails with a `Refusal`, and changes nothing.
 
 - **If memory is short,** a call fails with `:short_of(n)`. Free any n pages, and ask again.
 - **For several buffers,** ask for one span that holds them all, or begin them all before the first
-  step, so that no page moves twice. Cheap spans may leave gaps between them. To tile the reserve,
-  align each span to its own size, which needn't be a power of two.
+  step, so that no page moves twice. Cheap spans may leave gaps between them, so a later one can be
+  refused though all would have fitted side by side. To avoid gaps, align each span to its own size,
+  which needn't be a power of two. That leaves out any of the reserve that comes before the first
+  multiple of that size.
 - **Memory isn't zeroed** between owners. Wipe a buffer before you release it if it holds protected
   video.
 - **Give back each pin and span,** on a failure's path too. One that's dropped is held for good.

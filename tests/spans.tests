@@ -24,6 +24,19 @@ test "a span has to fit in the reserve, beside the others" {
   expect region.begin_clearing(2).start == 9
 }
 
+test "spans that are aligned to their size leave no gaps, from the first multiple of that size" {
+  // Two spans would fit each time. The first case shows the gap that an unaligned one can leave.
+  (alignment, ordinary, starts) = each((1, 4, "5"), (4, 4, "8 4"), (4, 5, "8"))
+  var (region, _) = lent_region(ordinary, "o.......")
+  var spans = List<Text>()
+  loop {
+    span = region.begin_clearing(4, alignment) catch :no_span { break }
+    spans.push("{span.start}")
+  }
+
+  expect spans.join(" ") == starts
+}
+
 test "a span is refused until its borrowers have somewhere to go" {
   var region = small_region(3, 3)
   pages = fill(edit region)
