@@ -1,6 +1,23 @@
 # Notes
 
 ## Open questions about the spec
+- **Will a program ever have two regions, or make a new one?** The spec has one, so nothing ties a
+  handle, a pin or a span to its region. Used with another, a handle can write to or free a stranger's
+  page, and a matching pin or span can end a stranger's, with no warning. A random id in each region
+  would stop that, but every importer would have to grant `Random`. Or `Region.new` could take an id.
+- **Does a decoder need the buffer's address to be aligned?** A span is aligned from the start of the
+  region, which is a block of the heap with no such alignment. Hardware would need the package to
+  manage memory that its caller supplies.
+- **May a pin or a span be dropped?** It may today, as when a failure passes by, and is then held for
+  good, so playback may never get that part of the reserve again. With `must finish` the compiler
+  would refuse that, but callers would have to give them back on every path.
+- **May the menus keep playback waiting?** A short pin is granted even in a span that's being cleared,
+  since moving the page first would be a copy outside any budget. So pins that overlap can block a
+  span for ever. They could be refused there, and the menus would then have to wait for a step.
+- **Should memory be wiped?** It isn't, so a page that moves leaves a copy that the next owner of its
+  old position can read. Wiping it would add a page's worth of writes to each move.
+- **Should several buffers be chosen together?** Each span is the cheapest on its own, so the first
+  may leave no place for a second, though both would have fitted.
 - **What does a pinned page cost?** The spec asks for the span that is "cheapest to clear". Nobody can
   say when a pin will end, so the span with the fewest pinned pages wins, and only then the one with
   the fewest pages to copy. A full span with no pins is therefore chosen over a nearly empty one with
@@ -23,14 +40,14 @@
 - A movable page takes the lowest free position outside the reserve, or else the highest one in it.
   A borrower that's moved out of a span goes by the same rule, so it may stay in the reserve.
 - Of several spans that cost the same, the lowest is chosen. The choice isn't revisited.
-- A short pin is granted even in a span that's being cleared, since moving the page first would be a
-  copy outside any budget. A step passes over pinned pages, and is blocked only when no others remain.
+- A step passes over pinned pages, and is blocked only when no others remain.
 - A long-term pin is refused for a borrower that already has a short one.
 - If an unmovable page or a long-term pin needs room outside the reserve, the lowest movable page
   there is sent into the reserve. The call is refused if all of those are unmovable or pinned.
 - A page may have any number of pins, and an unmovable page may be pinned too.
 - A step with a budget of 0 copies nothing, and only reports. A negative budget, or a span's size or
   alignment below 1, is the caller's mistake, and panics.
-- A region has at most 2^32 pages. Its reserve may lie anywhere in it, and may be empty.
+- A region has at most 2^32 pages, and neither it nor a page has more than 2^48 bytes. Its reserve
+  may lie anywhere in it, and may be empty.
 - A region panics at its 2^63rd allocation, since counting from 1 again could bring a freed handle
   back to life.

@@ -43,7 +43,8 @@ with `stet build demo/main.stet -o tmp/demo`, and run `tmp/demo`.
 
 ## The calls
 Positions, sizes, alignments and budgets are all in pages, and positions count from the start of the
-region. A call that's refused fails with a `Refusal`, and changes nothing.
+region. So does alignment: the region is on the heap, and a buffer's address needn't be a multiple
+even of the page size. A call that's refused fails with a `Refusal`, and changes nothing.
 
 | Call | What it does | Pages it may copy |
 |-|-|-|
@@ -58,7 +59,7 @@ region. A call that's refused fails with a `Refusal`, and changes nothing.
 | `step(span, budget)` | Moves borrowers out, and says what remains or which pinned page is in the way | `budget` |
 | `buffer(span)` | Returns the span's bytes, once it's clear | 0 |
 | `release(span)` | Lends the span again, whether or not it was cleared | 0 |
-| `available()` | Says how many more pages can be allocated | 0 |
+| `available()` | Says how many more movable pages can be allocated | 0 |
 
 - **If memory is short,** a call fails with `:short_of(n)`. Free any n pages, and ask again.
 - **For several buffers,** ask for one span that holds them all, or begin them all before the first
@@ -67,7 +68,8 @@ region. A call that's refused fails with a `Refusal`, and changes nothing.
   which needn't be a power of two. That leaves out any of the reserve that comes before the first
   multiple of that size.
 - **Memory isn't zeroed** between owners. Wipe a buffer before you release it if it holds protected
-  video.
+  video. A page that moves leaves a copy behind that its owner can't wipe, so keep secrets in
+  unmovable pages.
 - **Give back each pin and span,** on a failure's path too. One that's dropped is held for good.
 - **Use handles, pins and spans only with the region that made them.** Nothing ties them to it, and
   two regions give out the same ones. A pin or a span that matches none of a region's own makes it
@@ -91,23 +93,25 @@ writes and on any sequence of calls.
 - **A step moves as many unpinned borrowers as its budget allows,** and no other page, so only a pin
   can keep a span from clearing. Its `copied`, `remaining` and `status` are true.
 - **No call copies more than the table above says.** That counts the calls of the two functions in
-  [core/memory.stet](core/memory.stet) that copy. No code outside that file can copy uncounted.
+  [core/memory.stet](core/memory.stet) that copy. They're proved to change only the right bytes, but
+  not to do it with the least work.
 - **A call is refused only for cause:** too little room, no place for it, a pin, or a freed handle.
   It then changes nothing. `available()` is 0 just when a movable page would be refused.
-- **Every call ends and none panics,** short of 2^63 allocations or 2^56 pins on one page.
+- **A span or a pin has to match the region's records exactly,** or the call panics.
+- **Otherwise every call ends and none panics,** short of 2^63 allocations or 2^56 pins on one page.
 - Only `Region.new` and `begin_clearing` ask the heap for memory.
 
-The proofs stop at the region's edge. They suppose that each pin and span goes back to the region
-that made it, and each handle too. They don't cover running out of heap, which panics even in
-`Region.new`. A negative budget, or a size or an alignment below 1, is checked at run time, and panics.
+The proofs stop at the region's edge. They suppose that each handle, pin and span is used with the
+region that made it. They don't cover running out of heap, so a layout that's too large for the
+machine panics. A negative budget, or a size or an alignment below 1, is checked at run time, and
+panics.
 
 These are only tested:
 - Which free position a page gets, and which page is sent into the reserve to make room.
 - Which `Refusal` or `BadLayout` a call fails with, and the n in `:short_of(n)`. For
   `begin_clearing`, both are proved.
-- That core/memory.stet makes no needless copy of its own. It's proved to change only the right
-  bytes, but bytes could be copied onto themselves, and the test only notices work that grows with
-  the region.
+- That the time of one copy doesn't grow with the region. A copy that was made twice would go
+  unnoticed.
 - The default page size, and some of the failures' messages.
 - That the compiler refuses to copy or forge a pin, a span or a region. The proof about sequences of
   calls relies on that, and [test/misuse.sh](test/misuse.sh) checks it.
