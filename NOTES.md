@@ -1,30 +1,12 @@
 # Notes
 
 ## Open questions about the spec
-- **Will a program ever have two regions, or make a new one?** The spec has one, so nothing ties a
-  handle, a pin or a span to its region. Used with another, a handle can write to or free a stranger's
-  page, and a matching pin or span can end a stranger's, with no warning. A random id in each region
-  would stop that, but every importer would have to grant `Random`. Or `Region.new` could take an id.
-- **Does a decoder need the buffer's address to be aligned?** A span is aligned from the start of the
-  region, which is a block of the heap with no such alignment. Hardware would need the package to
-  manage memory that its caller supplies.
 - **May a pin or a span be dropped?** It may today, as when a failure passes by, and is then held for
   good, so playback may never get that part of the reserve again. With `must finish` the compiler
   would refuse that, but callers would have to give them back on every path.
 - **May the menus keep playback waiting?** A short pin is granted even in a span that's being cleared,
   since moving the page first would be a copy outside any budget. So pins that overlap can block a
   span for ever. They could be refused there, and the menus would then have to wait for a step.
-- **Should memory be wiped?** It isn't, so a page that moves leaves a copy that the next owner of its
-  old position can read. Wiping it would add a page's worth of writes to each move.
-- **Should several buffers be chosen together?** Each span is the cheapest on its own, so the first
-  may leave no place for a second, though both would have fitted.
-- **What does a pinned page cost?** The spec asks for the span that is "cheapest to clear". Nobody can
-  say when a pin will end, so the span with the fewest pinned pages wins, and only then the one with
-  the fewest pages to copy. A full span with no pins is therefore chosen over a nearly empty one with
-  a single pin.
-- **What if the borrowers have nowhere to go?** The spec gives a step no way to say so. So a span is
-  refused at the start unless the rest of the region can hold its borrowers, and that room is then
-  kept for them: the menus are refused a page before playback is.
 
 ## Rules that must always hold
 1. No memory is given to two owners at once, and a freed page's handle never reaches another page.
@@ -37,6 +19,15 @@
 7. Playback gets the aligned span that's cheapest to clear, and only a pin can keep it from clearing.
 
 ## Other rules
+- Handles, pins and spans belong to the region that made them. Using one with another is the caller's
+  mistake, which is only noticed for a pin or a span that matches none of that region's own.
+- Alignment counts from the start of the region, and promises nothing about an address.
+- A move doesn't wipe the position that it leaves.
+- `begin_clearing` chooses each span on its own, so the first may leave no place for a second.
+- Cheapest means the fewest pinned pages, and then the fewest copies. So a full span with no pins is
+  chosen over a nearly empty one with a single pin.
+- A span is refused unless its borrowers have room, which is then kept for them: the menus are
+  refused a page before playback is.
 - A movable page takes the lowest free position outside the reserve, or else the highest one in it.
   A borrower that's moved out of a span goes by the same rule, so it may stay in the reserve.
 - Of several spans that cost the same, the lowest is chosen. The choice isn't revisited.
