@@ -1,6 +1,7 @@
 #!/bin/sh
 # A pin, a span or a region that was used twice, forged or altered would break the rules from outside
-# the package, so the compiler has to refuse it. This runs in the package's folder.
+# the package, and so would a pin or a span that was dropped. The compiler has to refuse each. This
+# runs in the package's folder.
 set -eu
 
 mkdir -p tmp
@@ -47,3 +48,14 @@ refused 'var held = region.pin(page); held.page = page; region.unpin(held)' 'pri
 refused 'var held = region.pin(page); held.position = 1; region.unpin(held)' 'private-field'
 refused 'var held = region.begin_clearing(1); held.start = 0; region.release(held)' 'private-field'
 refused 'var held = region.begin_clearing(1); held.pages = 2; region.release(held)' 'private-field'
+
+# If the second call is refused, the first one's pin or span is lost.
+refused 'a = region.pin(page); b = region.pin(page); region.unpin(a); region.unpin(b)' \
+  'without finishing the value in `a`'
+refused 'a = region.begin_clearing(1); b = region.begin_clearing(1); region.release(a); region.release(b)' \
+  'without finishing the value in `a`'
+
+for call in 'pin(page)' 'pin_long_term(page)' 'begin_clearing(1)'; do
+  refused "_ = region.$call" 'must be finished'
+  refused "region.$call" 'must be finished'
+done
