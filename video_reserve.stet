@@ -22,11 +22,12 @@ pub type BadLayout = layouts.BadLayout
 // region that it came from.
 pub type Handle = page_table.Handle
 
-// Holds a page at its position until it's given to `unpin`. A pin that's dropped holds it for good.
-pub unique type Pin { pub readonly page: Handle, pub readonly position: Size }
+// Holds a page at its position until it's given to `unpin`, which has to happen on every path.
+pub unique type Pin { pub readonly page: Handle, pub readonly position: Size } must finish
 
-// Keeps a part of the reserve for playback until it's given to `release`. Both fields are in pages.
-pub unique type Span { pub readonly start: Size, pub readonly pages: Size }
+// Keeps a part of the reserve for playback until it's given to `release`, which has to happen on
+// every path. Both fields are in pages.
+pub unique type Span { pub readonly start: Size, pub readonly pages: Size } must finish
 
 fn Span.end(self) -> Int { @start + @pages }
 
@@ -257,9 +258,10 @@ pub fn Region.unpin(edit self, take pin: Pin) {
   claim never panics except [foreign_pin]
   claim never allocates
 
-  page = @table.get(pin.page) else foreign_pin()
-  if page.pins == 0 or page.position != pin.position { foreign_pin() }
-  @table.set_pins(pin.page, page.pins - 1)
+  Pin { page: handle, position } = take pin
+  page = @table.get(handle) else foreign_pin()
+  if page.pins == 0 or page.position != position { foreign_pin() }
+  @table.set_pins(handle, page.pins - 1)
   if page.pins == 1 and page.kind == :movable { @occupancy.loosen(page.position) }
 }
 
@@ -396,7 +398,8 @@ pub fn Region.release(edit self, take span: Span) {
   claim never panics except [occupancy.foreign_span]
   claim never allocates
 
-  @occupancy.reopen(span.start, span.end())
+  Span { start, pages } = take span
+  @occupancy.reopen(start, start + pages)
 }
 
 fn Region.check_room(self, pages: Size) fails Refusal {
