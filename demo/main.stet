@@ -1,5 +1,5 @@
 // A television's menus fill memory with posters. Then a film starts, and needs its frame buffers.
-import video_reserve { Handle, Layout, Refusal, Region, Span }
+import video_reserve { Handle, Layout, Pin, Refusal, Region, Span }
 
 const page_size = 4096
 const frame_pages = (1920 * 1080 * 3 / 2).ceil_div(page_size)  // This is one 1080p frame in NV12.
@@ -43,7 +43,11 @@ fn main() {
   Console.print("Playback will have pages {span.start} to {span.start + span.pages - 1}.")
 
   // Just then, the graphics chip starts to read the newest poster, which is in the span.
-  var transfer = some(region.pin(posters[posters.size - 1].page))
+  var transfer: Pin? = region.pin(posters[posters.size - 1].page) catch refusal {
+    region.release(span)
+    fail refusal
+  }
+
   loop {
     progress = region.step(span, pages_per_tick)
     Console.print("  copied {progress.copied}, with {progress.remaining} to go")
@@ -57,6 +61,7 @@ fn main() {
     }
   }
 
+  if take transfer is some(pin) { region.unpin(pin) }
   edit frames = region.buffer(span) else panic("the span is clear")
   frames.fill(0xff)
   Console.print("The decoder has drawn on {frames.size.with_commas()} contiguous bytes.")

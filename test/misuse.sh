@@ -8,7 +8,7 @@ mkdir -p tmp
 program=tmp/misuse.stet
 trap 'rm -f "$program"' EXIT
 
-# Checks a program that holds a pin and a span, and then runs the given statements.
+# Checks a program that gives back a pin and a span, and then runs the given statements.
 check() {
   cat > "$program" <<END
 import video_reserve { Layout, Pin, Region, Span }
@@ -17,8 +17,8 @@ fn main() {
   var region = Region.new(Layout { pages: 2, reserve_start: 1, reserve_pages: 1 })
   page = region.allocate_movable()
   pin = region.pin(page)
-  span = region.begin_clearing(1)
   region.unpin(pin)
+  span = region.begin_clearing(1)
   region.release(span)
   $1
 }

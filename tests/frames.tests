@@ -1,13 +1,13 @@
 // Random sessions have short spans. These are as long as real frames, and cross many words of a bit
 // tree. A 4K frame has 6,075 pages.
-import video_reserve { Handle, Region }
-import ./helpers { position_of, small_region }
+import video_reserve { Handle, Pin, Region }
+import ./helpers { granted, position_of, small_region }
 
 // Allocates every page that's available, and returns where each one went.
 fn allocate_rest(edit region: Region) -> List<Int> {
   var positions = List<Int>()
   while region.available() > 0 {
-    page = region.allocate_movable()
+    page = granted(() => region.allocate_movable())
     positions.push(position_of(region, page))
   }
 
@@ -25,12 +25,13 @@ test "a long span takes no new borrower, at any of its positions" {
   span = region.begin_clearing(pages)
   expect span.start == pages
 
-  region.free(borrowers[2 * pages - 1])
+  expect region.free(borrowers[2 * pages - 1]) succeeds
   expect allocate_rest(edit region) == [0]
 
-  for page in borrowers[pages..2 * pages - 1] { region.free(page) }
+  for page in borrowers[pages..2 * pages - 1] { expect region.free(page) succeeds }
   expect allocate_rest(edit region) == descending(1, pages)
   expect region.buffer(span) is not none
+  region.release(span)
 }
 
 test "all of a long span is lent again after its release" {
@@ -47,17 +48,19 @@ test "a long span that's called off is lent again around its borrowers" {
   pages = 6075
   var region = small_region(pages, pages), handles = List<Handle>()
   for _ in 0..2 * pages { handles.push(region.allocate_movable()) }
+  var pins = List<Pin>()
   for page in handles {
     position = position_of(region, page)
     if position < pages or position % 7 != 0 {
-      region.free(page)
+      expect region.free(page) succeeds
     } else if position % 2 == 0 {
-      _ = region.pin(page)
+      pins.push(granted(() => region.pin(page)))
     }
   }
 
-  span = region.begin_clearing(pages)
+  span = granted(() => region.begin_clearing(pages))
   region.release(span)
   lent = allocate_rest(edit region)[pages..]
   expect lent == descending(pages, 2 * pages).filter(position => position % 7 != 0)
+  for pin in take pins { region.unpin(pin) }
 }

@@ -1,7 +1,7 @@
 // Checks the rules of NOTES.md from the outside, knowing nothing of where pages are meant to go.
 import random { Rng }
 import video_reserve { Region, Span }
-import ./helpers { position_of }
+import ./helpers { granted, position_of }
 import ./session { Action, Outcome, Session, opening, random_layout }
 
 // What the owners of the memory believe. The first two lists are by page number.
@@ -146,7 +146,10 @@ test "no call harms a page or a buffer, and every span clears once its pins end"
   for page in 0..session.handles.size { _ = session.perform(:free(page)) }
   expect session.region.available() == layout.pages
   if layout.reserve_pages > 0 {
-    whole = session.region.begin_clearing(layout.reserve_pages)
+    whole = granted(() => session.region.begin_clearing(layout.reserve_pages))
     expect session.region.buffer(whole) is not none
+    session.region.release(whole)
   }
+
+  session.finish()
 }

@@ -32,6 +32,27 @@ pub fn lent_region(ordinary: Size, picture: Str) -> (Region, List<Handle>) {
   (region, pages)
 }
 
+// Makes calls that the test expects to be granted. A refusal fails the test there and then, so it
+// needs no path that gives back the pins and spans that are held.
+pub fn granted<T: Any>(calls: fn() -> T) -> T { calls() }
+
+// An `expect … fails` would drop a pin or a span that was granted, so these give it straight back.
+
+pub fn ask_for_pin(edit region: Region, page: Handle) {
+  pin = region.pin(page)
+  region.unpin(pin)
+}
+
+pub fn ask_for_long_term_pin(edit region: Region, page: Handle) {
+  pin = region.pin_long_term(page)
+  region.unpin(pin)
+}
+
+pub fn ask_for_span(edit region: Region, pages: Int, alignment: Int = 1) {
+  span = region.begin_clearing(pages, alignment)
+  region.release(span)
+}
+
 pub fn label(number: Int) -> List<u8> { copy "#{number.zero_pad(3)}".bytes }
 
 pub fn position_of(region: Region, page: Handle) -> Size {

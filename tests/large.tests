@@ -33,6 +33,8 @@ test "a full reserve in the middle of a large region clears with every page inta
     was_freed = number < 230_000 and number % 3 == 0
     expect region.bytes(page)?.le32(0) == if was_freed { none } else { some(u32(number)) }
   }
+
+  region.release(span)
 }
 
 // The proofs count a call's copies, and can't see how much work one copy is. This takes a moment,
@@ -52,4 +54,5 @@ test "the work of a copy doesn't grow with the region" {
   for page in pages[..8192] { region.free(page) }
   span = region.begin_clearing(8192)
   for steps in 1..=8192 { expect region.step(span, 1).remaining == 8192 - steps }
+  region.release(span)
 }

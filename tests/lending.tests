@@ -25,6 +25,7 @@ test "a page has 4096 bytes unless the layout gives another size" {
   page = region.allocate_movable()
   span = region.begin_clearing(2)
   expect region.bytes(page)?.size == 4096 and region.buffer(span)?.size == 8192
+  region.release(span)
 }
 
 test "a region may be empty, have no reserve, or be all reserve" {

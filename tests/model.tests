@@ -156,4 +156,6 @@ test "every answer and every position is the plain version's" (seed: u32) {
   for _ in 0..200 {
     compare(edit session, edit model, session.random_action(edit rng))
   }
+
+  session.finish()
 }

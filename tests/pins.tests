@@ -1,16 +1,18 @@
-import ./helpers { fill, label, read_page, small_region }
+import ./helpers {
+  ask_for_long_term_pin, ask_for_pin, fill, granted, label, read_page, small_region,
+}
 
 test "a pinned page can't be freed until its last pin has ended" {
   var region = small_region(1, 1)
   page = if each(true, false) { region.allocate_movable() } else { region.allocate_unmovable() }
   first = region.pin(page)
-  second = region.pin_long_term(page)
+  second = granted(() => region.pin_long_term(page))
   region.unpin(first)
   expect region.free(page) fails :pinned
   region.unpin(second)
   region.free(page)
-  expect region.pin(page) fails :already_freed
-  expect region.pin_long_term(page) fails :already_freed
+  expect ask_for_pin(edit region, page) fails :already_freed
+  expect ask_for_long_term_pin(edit region, page) fails :already_freed
 }
 
 test "a pinned page isn't moved to make room" {
@@ -36,12 +38,13 @@ test "a short pin leaves a borrower in the reserve, and a long-term one moves it
   region.free(pages[0])
   short = region.pin(pages[2])
   expect short.page == pages[2] and short.position == 2
-  expect region.pin_long_term(pages[2]) fails :pinned
+  expect ask_for_long_term_pin(edit region, pages[2]) fails :pinned
 
   region.unpin(short)
   long = region.pin_long_term(pages[2])
   expect long.position == 0 and region.position(pages[2]) == 0
   expect read_page(region, pages[2]) == label(2)
+  region.unpin(long)
 }
 
 test "a long-term pin sends another page into the reserve, even if nothing is free" {
@@ -49,9 +52,11 @@ test "a long-term pin sends another page into the reserve, even if nothing is fr
   var region = small_region(1, 2)
   pages = fill(edit region)
   if has_free_page { region.free(pages[1]) }
-  expect region.pin_long_term(pages[2]).position == 0
+  pin = region.pin_long_term(pages[2])
+  expect pin.position == 0
   expect region.position(pages[0]) == if has_free_page { 1 } else { 2 }
   expect read_page(region, pages[0]) == label(0) and read_page(region, pages[2]) == label(2)
+  region.unpin(pin)
 }
 
 test "a long-term pin is refused if nothing outside the reserve can move" {
@@ -59,7 +64,7 @@ test "a long-term pin is refused if nothing outside the reserve can move" {
   _ = region.allocate_unmovable()
   borrower = region.allocate_movable()
   position = region.position(borrower)
-  expect region.pin_long_term(borrower) fails :no_ordinary_page
+  expect ask_for_long_term_pin(edit region, borrower) fails :no_ordinary_page
   expect region.position(borrower) == position
   expect region.free(borrower) succeeds
 }

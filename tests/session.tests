@@ -108,5 +108,12 @@ fn Session.step(edit self, index: Int, budget: Int) -> Report {
   }
 }
 
+// Gives back the pins and spans that are still held.
+pub fn Session.finish(take self) {
+  var region = take @region
+  for pin in take @pins { region.unpin(pin) }
+  for span in take @spans { region.release(span) }
+}
+
 // Returns where each page is, by its number.
 pub fn Session.positions(self) -> List<Int?> { @handles.map(handle => @region.position(handle)) }

@@ -1,5 +1,5 @@
 import video_reserve { Progress }
-import ./helpers { label, lent_region, position_of, read_page }
+import ./helpers { granted, label, lent_region, position_of, read_page }
 
 test "a span clears in steps, and its borrowers keep their contents" {
   var (region, pages) = lent_region(5, "oo.ooo")
@@ -14,13 +14,14 @@ test "a span clears in steps, and its borrowers keep their contents" {
   edit buffer = region.buffer(span) else panic("the span is clear")
   buffer.fill(0xff)
   for position in [5, 6, 8, 9, 10] { expect read_page(region, pages[position]) == label(position) }
+  region.release(span)
 }
 
 test "steps pass over pinned pages, and then name them one by one" {
   var (region, pages) = lent_region(4, "oooo")
   span = region.begin_clearing(4)
-  first = region.pin(pages[4])
-  second = region.pin(pages[6])
+  first = granted(() => region.pin(pages[4]))
+  second = granted(() => region.pin(pages[6]))
   expect region.step(span, 1) == Progress { copied: 1, remaining: 3, status: :under_way }
   expect region.step(span, 9) == Progress { copied: 1, remaining: 2, status: :blocked(pages[4]) }
   expect position_of(region, pages[4]) == 4 and position_of(region, pages[6]) == 6
@@ -29,20 +30,25 @@ test "steps pass over pinned pages, and then name them one by one" {
   expect region.step(span, 9) == Progress { copied: 1, remaining: 1, status: :blocked(pages[6]) }
   region.unpin(second)
   expect region.step(span, 9) == Progress { copied: 1, remaining: 0, status: :cleared }
+  region.release(span)
 }
 
 test "with no ordinary page free, borrowers move within the reserve, but not into another span" {
   var (region, pages) = lent_region(0, "o.o.o.o.")
   first = region.begin_clearing(2)
-  second = region.begin_clearing(2)
+  second = granted(() => region.begin_clearing(2))
   expect region.step(second, 1).status == :cleared and region.step(first, 1).status == :cleared
   expect position_of(region, pages[2]) == 7 and position_of(region, pages[0]) == 5
+  region.release(first)
+  region.release(second)
 }
 
 test "a borrower that leaves between steps needn't be copied" {
   var (region, pages) = lent_region(3, "ooo")
   span = region.begin_clearing(3)
-  region.free(pages[3])
-  _ = region.pin_long_term(pages[5])
+  expect region.free(pages[3]) succeeds
+  pin = granted(() => region.pin_long_term(pages[5]))
   expect region.step(span, 9) == Progress { copied: 1, remaining: 0, status: :cleared }
+  region.unpin(pin)
+  region.release(span)
 }
