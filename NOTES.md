@@ -1,9 +1,6 @@
 # Notes
 
 ## Open questions about the spec
-- **May a pin or a span be dropped?** It may today, as when a failure passes by, and is then held for
-  good, so playback may never get that part of the reserve again. With `must finish` the compiler
-  would refuse that, but callers would have to give them back on every path.
 - **May the menus keep playback waiting?** A short pin is granted even in a span that's being cleared,
   since moving the page first would be a copy outside any budget. So pins that overlap can block a
   span for ever. They could be refused there, and the menus would then have to wait for a step.
@@ -17,6 +14,7 @@
 6. No step copies more than its budget, and each step truly says what remains or which pinned page
    is in the way.
 7. Playback gets the aligned span that's cheapest to clear, and only a pin can keep it from clearing.
+8. No refusal can make a caller lose a pin or a span. A program that could drop one doesn't compile.
 
 ## Other rules
 - Handles, pins and spans belong to the region that made them. Using one with another is the caller's

@@ -41,6 +41,41 @@ fn main() {
 [demo/main.stet](demo/main.stet) goes further, with a full memory and a pin in the way. Build it
 with `stet build demo/main.stet -o tmp/demo`, and run `tmp/demo`.
 
+## Giving back pins and spans
+A program that could drop a pin or a span doesn't compile. So if a call can fail while you hold one,
+catch the failure, give it back, and then pass the failure on.
+
+```stet
+import tv/video_reserve { Handle, Layout, Region }
+
+fn transfer(edit region: Region, from: Handle, to: Handle) {
+  source = region.pin(from)
+  target = region.pin(to) catch refusal {
+    region.unpin(source)  // Without this line, the function doesn't compile.
+    fail refusal
+  }
+
+  Console.print("transferring from {source.position} to {target.position}")
+  region.unpin(source)
+  region.unpin(target)
+}
+
+fn main() {
+  var region = Region.new(Layout { pages: 8, reserve_start: 4, reserve_pages: 4 })
+  poster = region.allocate_movable()
+  screen = region.allocate_movable()
+  transfer(edit region, poster, screen)
+
+  region.free(screen)
+  transfer(edit region, poster, screen) catch refusal { Console.print("{refusal}") }
+  region.free(poster)  // This would be refused if the poster were still pinned.
+}
+```
+
+A span is given back in the same way, with `release`. You can keep either in your own lists and
+records, which then can't be dropped until you've emptied them, as in
+`for pin in take pins { region.unpin(pin) }`.
+
 ## The calls
 Positions, sizes, alignments and budgets are all in pages, and positions count from the start of the
 region. So does alignment: the region is on the heap, and a buffer's address needn't be a multiple
@@ -70,7 +105,8 @@ even of the page size. A call that's refused fails with a `Refusal`, and changes
 - **Memory isn't zeroed** between owners. Wipe a buffer before you release it if it holds protected
   video. A page that moves leaves a copy behind that its owner can't wipe, so keep secrets in
   unmovable pages.
-- **Give back each pin and span,** on a failure's path too. One that's dropped is held for good.
+- **A panic gives nothing back.** If the region outlives one, the pins and spans that were lost in it
+  are held for good.
 - **Use handles, pins and spans only with the region that made them.** Nothing ties them to it, and
   two regions give out the same ones. A pin or a span that matches none of a region's own makes it
   panic. But one that does match is taken for it, and so is a handle, with no warning.
@@ -113,8 +149,9 @@ These are only tested:
 - That the time of one copy doesn't grow with the region. A copy that was made twice would go
   unnoticed.
 - The default page size, and some of the failures' messages.
-- That the compiler refuses to copy or forge a pin, a span or a region. The proof about sequences of
-  calls relies on that, and [test/misuse.sh](test/misuse.sh) checks it.
+- That the compiler refuses to copy or forge a pin, a span or a region, or to drop a pin or a span.
+  The proof about sequences of calls relies on that, and [test/misuse.sh](test/misuse.sh) checks it.
+- That the examples above run, which [test/readme.sh](test/readme.sh) checks.
 
 The tests also compare random sessions with a plain version of the allocator, watch others for harm
 to any page or buffer, and try spans as long as real frames.

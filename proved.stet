@@ -107,8 +107,8 @@ pub fn write_buffer(edit region: Region, span: Span, contents: [u8]) {
   }
 }
 
-// A region, with every pin and span that it has given out. Since those can't be copied or forged,
-// any program that uses them with their own region is some list of calls on a Session.
+// A region, with every pin and span that it has given out. Since those can't be copied, forged or
+// dropped, any program that uses them with their own region is some list of calls on a Session.
 pub type Session { region: Region, pins: List<HeldPin> = [], spans: List<Span> = [] }
   // While a pin is held, its page is where the pin says, and a long-term one is outside the
   // reserve.

@@ -13,6 +13,8 @@ check() {
   cat > "$program" <<END
 import video_reserve { Layout, Pin, Region, Span }
 
+pub data Held { pin: Pin?, spans: List<Span> }
+
 fn main() {
   var region = Region.new(Layout { pages: 2, reserve_start: 1, reserve_pages: 1 })
   page = region.allocate_movable()
@@ -59,3 +61,16 @@ for call in 'pin(page)' 'pin_long_term(page)' 'begin_clearing(1)'; do
   refused "_ = region.$call" 'must be finished'
   refused "region.$call" 'must be finished'
 done
+
+# A caller may keep them in its own lists and records, but can't lose them there.
+keep='var held = Held { pin: region.pin(page), spans: [] }
+  held.spans.push(region.begin_clearing(1) catch _ { panic("the reserve is free") })'
+unpin='if take held.pin is some(kept) { region.unpin(kept) }'
+release='for kept in take held.spans { region.release(kept) }'
+check "$keep; $unpin; $release"
+refused "$keep; $unpin" 'must be finished'
+refused "$keep; $release" 'must be finished'
+refused "$keep; held.pin = none; $unpin; $release" 'must be finished'
+refused "$keep; held.spans.clear(); $unpin; $release" 'must be finished'
+refused "$keep; held.spans.remove(0); $unpin; $release" 'must be finished'
+refused "$keep; if region.available() == 0 { return }; $unpin; $release" 'must be finished'

@@ -1,5 +1,6 @@
+import video_reserve { Handle, Progress, Region }
 import ./helpers {
-  ask_for_long_term_pin, ask_for_pin, fill, granted, label, read_page, small_region,
+  ask_for_long_term_pin, ask_for_pin, fill, granted, label, lent_region, read_page, small_region,
 }
 
 test "a pinned page can't be freed until its last pin has ended" {
@@ -67,4 +68,24 @@ test "a long-term pin is refused if nothing outside the reserve can move" {
   expect ask_for_long_term_pin(edit region, borrower) fails :no_ordinary_page
   expect region.position(borrower) == position
   expect region.free(borrower) succeeds
+}
+
+fn pin_both(edit region: Region, a: Handle, b: Handle) {
+  first = region.pin(a)
+  second = region.pin(b) catch refusal {
+    region.unpin(first)
+    fail refusal
+  }
+
+  region.unpin(first)
+  region.unpin(second)
+}
+
+test "a pin that's given back on a refusal's path blocks no span" {
+  var (region, pages) = lent_region(4, "oooo")
+  expect pin_both(edit region, pages[7], pages[0]) fails :already_freed
+  span = region.begin_clearing(4)
+  expect region.step(span, 4) == Progress { copied: 4, remaining: 0, status: :cleared }
+  for position in 4..8 { expect read_page(region, pages[position]) == label(position) }
+  region.release(span)
 }
