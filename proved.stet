@@ -166,7 +166,7 @@ pub fn Session.run(edit self, calls: [Call]) {
     }
   }
 
-  // A span gets no new borrower until it's released.
+  // A span gets no new borrower until it's released, and none of its borrowers gains a pin.
   claim every span: Span {
     if before.holds(span) and not calls.has(:release(span.start)) {
       keeps_span(before, @region, span)
@@ -251,7 +251,9 @@ spec fn Call.touches_buffer(self, start: Size) -> Bool {
 
 spec fn keeps_span(before: Region, after: Region, span: Span) -> Bool {
   after.holds(span) and every page: Handle {
-    if after.is_in(span, page) { before.is_in(span, page) }
+    if after.is_in(span, page) {
+      before.is_in(span, page) and after.pins(page) <= before.pins(page)
+    }
   }
 }
 

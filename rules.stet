@@ -107,6 +107,7 @@ pub spec fn Region.harms_nobody(self, before: Region) -> Bool {
   @keeps_contents(before)
     and @keeps_fixed_pages(before)
     and @keeps_spans_closed(before)
+    and @adds_no_blocker(before)
     and @keeps_freed(before)
 }
 
@@ -134,6 +135,13 @@ pub spec fn Region.keeps_spans_closed(self, before: Region) -> Bool {
     and every at: Int {
       if before.is_closed(at) { @contents(at) == before.contents(at) }
     }
+}
+
+// No page in a span has gained a pin, so only those that it had when it was chosen can block it.
+pub spec fn Region.adds_no_blocker(self, before: Region) -> Bool {
+  every handle: Handle {
+    if @place(handle) is some(at) and @is_closed(at) { @pins(handle) <= before.pins(handle) }
+  }
 }
 
 // A freed page's handle still refers to nothing.

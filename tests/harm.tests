@@ -9,6 +9,21 @@ data Owners {
   contents: List<List<u8>> = [],
   is_unmovable: List<Bool> = [],
   pictures: Map<Int, List<u8>> = Map(),  // This has what was drawn in each buffer, by its start.
+
+  // For each span, this says how many of the session's pins are older. Those come first in its
+  // list.
+  older_pins: List<Int> = [],
+}
+
+fn Owners.count_older_pins(edit self, session: Session, action: Action, outcome: Outcome) {
+  match action {
+    :begin_clearing(_, _) if outcome is :placed(_) => @older_pins.push(session.pins.size)
+    :release(index) => _ = @older_pins.remove(index)
+    :unpin(index) => for edit count in @older_pins {
+      if index < count { count -= 1 }
+    }
+    else => {}
+  }
 }
 
 fn is_inside(span: Span, position: Int?) -> Bool {
@@ -21,6 +36,7 @@ fn watch(edit session: Session, edit owners: Owners, edit rng: Rng, action: Acti
   if action is :release(index) { _ = owners.pictures.swap_remove(session.spans[index].start) }
   outcome = session.perform(action)
   after = session.positions()
+  owners.count_older_pins(session, action, outcome)
   if after.size > before.size {
     owners.contents.push([])
     owners.is_unmovable.push(action == :allocate_unmovable)
@@ -64,7 +80,7 @@ fn check_moves(
     expect report.is_cleared or report.blocker is not none or moved == budget
     if report.blocker is some(page) {
       expect is_inside(session.spans[index], after[page])
-      expect session.pins.any(pin => pin.page == session.handles[page])
+      expect session.pins[..owners.older_pins[index]].any(pin => pin.page == session.handles[page])
     }
   } else {
     expect moved <= match action {
