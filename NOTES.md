@@ -1,9 +1,7 @@
 # Notes
 
 ## Open questions about the spec
-- **May the menus keep playback waiting?** A short pin is granted even in a span that's being cleared,
-  since moving the page first would be a copy outside any budget. So pins that overlap can block a
-  span for ever. They could be refused there, and the menus would then have to wait for a step.
+None.
 
 ## Rules that must always hold
 1. No memory is given to two owners at once, and a freed page's handle never reaches another page.
@@ -13,7 +11,8 @@
 5. A span that's being cleared, or is in use, gets no new borrowers.
 6. No step copies more than its budget, and each step truly says what remains or which pinned page
    is in the way.
-7. Playback gets the aligned span that's cheapest to clear, and only a pin can keep it from clearing.
+7. Playback gets the aligned span that's cheapest to clear. Only a pin that was already held when the
+   span was chosen can keep it from clearing, whatever the menus do afterwards.
 8. No refusal can make a caller lose a pin or a span. A program that could drop one doesn't compile.
 
 ## Other rules
@@ -30,10 +29,13 @@
   A borrower that's moved out of a span goes by the same rule, so it may stay in the reserve.
 - Of several spans that cost the same, the lowest is chosen. The choice isn't revisited.
 - A step passes over pinned pages, and is blocked only when no others remain.
+- No pin is granted in a span that's held. `pin` first moves an unpinned borrower to where a step
+  would have put it, which is never refused and is no part of any step's `copied` or budget.
 - A long-term pin is refused for a borrower that already has a short one.
 - If an unmovable page or a long-term pin needs room outside the reserve, the lowest movable page
   there is sent into the reserve. The call is refused if all of those are unmovable or pinned.
-- A page may have any number of pins, and an unmovable page may be pinned too.
+- A page may have any number of pins, but gets no more while it's in a span that's held. An unmovable
+  page may be pinned too.
 - A step with a budget of 0 copies nothing, and only reports. A negative budget, or a span's size or
   alignment below 1, is the caller's mistake, and panics.
 - A region has at most 2^32 pages, and neither it nor a page has more than 2^48 bytes. Its reserve

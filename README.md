@@ -87,16 +87,19 @@ even of the page size. A call that's refused fails with a `Refusal`, and changes
 | `allocate_unmovable()` | Returns a page outside the reserve, which never moves | 1 |
 | `free(handle)` | Frees a page that isn't pinned | 0 |
 | `bytes(handle)`, `position(handle)` | Return the page's bytes, which you can edit, and where it is now | 0 |
-| `pin(handle)` | Holds a page where it is, for a short job | 0 |
+| `pin(handle)` | Holds a page for a short job, first moving it out if it's in a span | 1 if it's in a span, or else 0 |
 | `pin_long_term(handle)` | Moves a page out of the reserve, and then holds it | 2 |
 | `unpin(pin)` | Ends a pin | 0 |
-| `begin_clearing(pages, alignment)` | Chooses a span, and closes it to new borrowers | 0 |
+| `begin_clearing(pages, alignment)` | Chooses a span, and closes it to new borrowers and pins | 0 |
 | `step(span, budget)` | Moves borrowers out, and says what remains or which pinned page is in the way | `budget` |
 | `buffer(span)` | Returns the span's bytes, once it's clear | 0 |
 | `release(span)` | Lends the span again, whether or not it was cleared | 0 |
 | `available()` | Says how many more movable pages can be allocated | 0 |
 
 - **If memory is short,** a call fails with `:short_of(n)`. Free any n pages, and ask again.
+- **While a span is held,** `pin` fails with `:pinned` for a page in it that's already pinned. The
+  earlier pins stay good. Once they've ended, ask again: that's never refused, and moves the page out
+  of the span, so take its position from the new pin. That copy is no part of any step's budget.
 - **For several buffers,** ask for one span that holds them all, or begin them all before the first
   step, so that no page moves twice. Cheap spans may leave gaps between them, so a later one can be
   refused though all would have fitted side by side. To avoid gaps, align each span to its own size,
@@ -123,11 +126,15 @@ writes and on any sequence of calls.
   no call changes a buffer. A buffer is withheld just while its span has a borrower.
 - **The reserve can be taken back.** An unmovable page is never in it, and nor is a page with a
   long-term pin. A pinned or unmovable page never moves.
-- **A span gets no new borrowers** until it's released, and all of it is then available again.
+- **A span gets no new borrowers, and no pin is granted in it,** until it's released. All of it is
+  then available again.
 - **The span is the cheapest** that's aligned, in the reserve and clear of those that are held. It
   has the fewest pinned pages, then the fewest pages, and then the lowest start.
-- **A step moves as many unpinned borrowers as its budget allows,** and no other page, so only a pin
-  can keep a span from clearing. Its `copied`, `remaining` and `status` are true.
+- **A step moves as many unpinned borrowers as its budget allows,** and no other page. So only a pin
+  that was already held when a span was chosen can keep it from clearing. A step's `copied`,
+  `remaining` and `status` are true.
+- **`pin` moves only its own page, and only out of a span.** It leaves `available()` as it was, and is
+  refused just for a freed page, or one that's already pinned in a span.
 - **No call copies more than the table above says.** That counts the calls of the two functions in
   [core/memory.stet](core/memory.stet) that copy. They're proved to change only the right bytes, but
   not to do it with the least work.
@@ -145,7 +152,7 @@ panics.
 These are only tested:
 - Which free position a page gets, and which page is sent into the reserve to make room.
 - Which `Refusal` or `BadLayout` a call fails with, and the n in `:short_of(n)`. For
-  `begin_clearing`, both are proved.
+  `begin_clearing` and `pin`, these are proved.
 - That the time of one copy doesn't grow with the region. A copy that was made twice would go
   unnoticed.
 - The default page size, and some of the failures' messages.

@@ -195,10 +195,11 @@ pub spec fn Region.has_added(self, before: Region, handle: Handle) -> Bool {
     and @occupancy.spare() == before.occupancy.spare() - 1
 }
 
-// A page has one more pin, which says truly where the page is.
+// A page has one more pin, which says truly where the page is, and that's not in a span.
 pub spec fn Region.has_granted(self, before: Region, handle: Handle, pin: Pin) -> Bool {
   pin.page == handle
     and @place(handle) == pin.position
+    and not @is_closed(pin.position)
     and @pins(handle) == before.pins(handle) + 1
     and @has_same_others(before, handle)
     and @occupancy.spare() == before.occupancy.spare()

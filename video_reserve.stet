@@ -95,7 +95,7 @@ pub unique type Region {
   // No call borrows the bytes to copy them itself. Only these have Memory copy them, and each has
   // its own limit.
   claim every method except [bytes, buffer] { Memory.lent_offset never called }
-  claim every pub method except [bytes, buffer, allocate_unmovable, pin_long_term, step] {
+  claim every pub method except [bytes, buffer, allocate_unmovable, pin, pin_long_term, step] {
     Memory.copy_page never called
   }
   claim every pub method except [bytes, buffer, pin_long_term] { Memory.swap_pages never called }
@@ -203,21 +203,39 @@ pub fn Region.position(self, handle: Handle) -> Size? {
   Int((try @table.get(handle)).position)
 }
 
-// Pins a page where it is, for a short job such as one transfer to a device. It never copies, so a
-// borrower stays in the reserve, and keeps its span from clearing until it's unpinned.
+// Pins a page for a short job, such as one transfer to a device. It stays where it is, unless it's
+// a borrower in a span that's held. That one is moved out first, so that new pins can't keep the
+// span from clearing, which is refused while it's already pinned.
 pub fn Region.pin(edit self, handle: Handle) -> Pin fails Refusal {
-  claim fails == not (old self).has(handle)
-  claim if succeeds {
-    @has_granted(old self, handle, result) and (old self).place(handle) == result.position
+  spec before = old self
+  spec was_in_span = before.place(handle) is some(at) and before.is_closed(at)
+
+  claim if not before.has(handle) {
+    fails :already_freed
+  } else if was_in_span and before.pins(handle) > 0 {
+    fails :pinned
+  } else {
+    succeeds
   }
 
+  claim if succeeds { @has_granted(before, handle, result) }
+
+  // It moves and copies only a page that has to leave a span.
+  claim every other: Handle {
+    (was_in_span and other == handle) or @place(other) == before.place(other)
+  }
+
+  claim Memory.copy_page.calls.size <= Int(was_in_span)
   claim never panics except [one_more_pin]
   claim never allocates
 
   page = @table.get(handle) else fail :already_freed
-  if page.pins == 0 and page.kind == :movable { @occupancy.fix(page.position) }
-  @table.set_pins(handle, one_more_pin(page.pins))
-  Pin { page: handle, position: page.position }
+  if @occupancy.is_in_span(page.position) {
+    if page.pins > 0 { fail :pinned }
+    @move(page.position, @vacancy())
+  }
+
+  @pin_in_place(handle)
 }
 
 // Pins a page outside the reserve, for as long as you like. A borrower is moved out first, which
@@ -244,7 +262,20 @@ pub fn Region.pin_long_term(edit self, handle: Handle) -> Pin fails Refusal {
     @move_out_of_reserve(page.position)
   }
 
-  @pin(handle)
+  @pin_in_place(handle)
+}
+
+fn Region.pin_in_place(edit self, handle: Handle) -> Pin {
+  proved require @place(handle) is some(at) and not @is_closed(at)
+
+  claim @has_granted(old self, handle, result)
+  claim every other: Handle { @place(other) == (old self).place(other) }
+  claim never panics except [one_more_pin]
+
+  page = @table.get(handle) else panic("the caller has found the page")
+  if page.pins == 0 and page.kind == :movable { @occupancy.fix(page.position) }
+  @table.set_pins(handle, one_more_pin(page.pins))
+  Pin { page: handle, position: page.position }
 }
 
 // Ends a pin of either kind. The page may move again once its last pin has ended.

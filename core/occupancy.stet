@@ -121,6 +121,12 @@ pub fn Occupancy.is_free(self, position: Size) -> Bool {
   @free.has(position)
 }
 
+pub fn Occupancy.is_in_span(self, position: Size) -> Bool {
+  claim result == @is_closed(position)
+
+  @find_span(position) is not none
+}
+
 fn Occupancy.first_ordinary(self, positions: BitTree) -> Size? {
   claim if result is some(position) {
     positions.contains(position) and not @layout.reserves(position)

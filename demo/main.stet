@@ -1,5 +1,5 @@
 // A television's menus fill memory with posters. Then a film starts, and needs its frame buffers.
-import video_reserve { Handle, Layout, Pin, Refusal, Region, Span }
+import video_reserve { Handle, Layout, Refusal, Region, Span }
 
 const page_size = 4096
 const frame_pages = (1920 * 1080 * 3 / 2).ceil_div(page_size)  // This is one 1080p frame in NV12.
@@ -39,15 +39,15 @@ fn main() {
   var posters = load_posters(edit region)
   Console.print("The menus hold {posters.size} posters, and have borrowed the whole reserve.")
 
-  span = make_way(edit region, edit posters, 3 * frame_pages)
-  Console.print("Playback will have pages {span.start} to {span.start + span.pages - 1}.")
-
-  // Just then, the graphics chip starts to read the newest poster, which is in the span.
-  var transfer: Pin? = region.pin(posters[posters.size - 1].page) catch refusal {
-    region.release(span)
+  // The graphics chip is reading a poster in the middle of the reserve, which no span can avoid.
+  reading = region.pin(posters[posters.size - 2048].page)
+  span = make_way(edit region, edit posters, 3 * frame_pages) catch refusal {
+    region.unpin(reading)
     fail refusal
   }
 
+  Console.print("Playback will have pages {span.start} to {span.start + span.pages - 1}.")
+  var transfer = some(reading)
   loop {
     progress = region.step(span, pages_per_tick)
     Console.print("  copied {progress.copied}, with {progress.remaining} to go")

@@ -85,6 +85,7 @@ fn check_moves(
   } else {
     expect moved <= match action {
       :allocate_unmovable => 1
+      :pin(page) if session.spans.any(span => is_inside(span, before[page])) => 1
       :pin_long_term(_) => 2
       else => 0
     }

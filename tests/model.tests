@@ -111,9 +111,13 @@ fn Model.perform(edit self, action: Action) -> Outcome {
       @cells[at] = none
     }
     :pin(page) => {
-      at = @position(page)
+      if @in_span(@position(page)) {
+        if @pinned.has(page) { fail Refusal.pinned }
+        @move_away(@position(page))
+      }
+
       @pinned.push(page)
-      return :placed(at)
+      return :placed(@position(page))
     }
     :pin_long_term(page) => {
       if @in_reserve(@position(page)) {

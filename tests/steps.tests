@@ -19,9 +19,9 @@ test "a span clears in steps, and its borrowers keep their contents" {
 
 test "steps pass over pinned pages, and then name them one by one" {
   var (region, pages) = lent_region(4, "oooo")
-  span = region.begin_clearing(4)
-  first = granted(() => region.pin(pages[4]))
+  first = region.pin(pages[4])
   second = granted(() => region.pin(pages[6]))
+  span = granted(() => region.begin_clearing(4))
   expect region.step(span, 1) == Progress { copied: 1, remaining: 3, status: :under_way }
   expect region.step(span, 9) == Progress { copied: 1, remaining: 2, status: :blocked(pages[4]) }
   expect position_of(region, pages[4]) == 4 and position_of(region, pages[6]) == 6
