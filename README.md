@@ -170,7 +170,7 @@ from an x86-64 server, so expect a television to be slower.
 | Work | Time |
 |-|-|
 | Freeing a page and allocating another | 45 ns, or 320 ns if its records aren't in the cache |
-| Pinning and unpinning | 23 ns, or 130 ns |
+| Pinning and unpinning a page that isn't in a span, however many are held | 23 ns, or 130 ns |
 | Choosing a span for a 4K frame, and releasing it | 17 µs if it's aligned to 1 MiB, and 45 µs if to a page |
 | A step of 256 pages (1 MiB) | 0.2 ms |
 

@@ -1,6 +1,6 @@
 // Times each call on a television-sized region: 2 GiB, of which 512 MiB is the reserve.
 import random { Rng }
-import video_reserve { Handle, Layout, Region }
+import video_reserve { Handle, Layout, Region, Span }
 
 const layout = Layout { pages: 524_288, reserve_start: 393_216, reserve_pages: 131_072 }
 const frame_pages = (3840 * 2160 * 3).ceil_div(4096)  // This is one 4K frame of 10 bits, in P010.
@@ -26,12 +26,30 @@ fn time_page_calls(edit region: Region, edit pages: [Handle], edit rng: Rng) {
     }
   })
 
-  timed("pin and unpin, among {pages.size} pages", rounds, () => {
+  time_pins("pin and unpin, among {pages.size} pages", edit region, pages, edit rng)
+}
+
+fn time_pins(name: Str, edit region: Region, pages: [Handle], edit rng: Rng) {
+  timed(name, rounds, () => {
     for _ in 0..rounds {
       pin = region.pin(pages[rng.below(pages.size)])
       region.unpin(pin)
     }
   })
+}
+
+// The pages are the reserve's, and any that's in a span leaves it at its first pin.
+fn time_pins_beside_spans(edit region: Region, pages: [Handle], edit rng: Rng) {
+  var spans = List<Span>()
+  for _ in 0..256 {
+    spans.push(region.begin_clearing(16, 256) catch _ { panic("a quarter of the region is free") })
+  }
+
+  time_pins("pin and unpin, beside {spans.size} spans", edit region, pages, edit rng) catch _ {
+    panic("each pin ends before the next")
+  }
+
+  for span in take spans { region.release(span) }
 }
 
 fn time_search(edit region: Region, alignment: Int) {
@@ -81,4 +99,7 @@ fn main() {
   for page in pages.split_off(layout.pages * 3 / 4) { region.free(page) }
   for alignment in [1, 256] { time_search(edit region, alignment) }
   time_clearing(edit region)
+
+  borrowers = pages.filter(page => region.position(page) is some(at) and at >= layout.reserve_start)
+  time_pins_beside_spans(edit region, borrowers[..1024], edit rng)
 }

@@ -9,19 +9,21 @@ import ./span_search { Candidate, Count }
 // A span that's being cleared, or is in use. `borrowers` counts the pages that are still in it.
 pub data ClosedSpan { start: Size, end: Size, borrowers: Size }
 
-// A position is in exactly one of the sets, except that an empty one in a closed span is in none.
-// Pages only ever go to free positions, which is what keeps new borrowers out of those spans.
+// A position is just one of free, loose and fixed, but an empty one in a closed span is none of
+// them. Pages only ever go to free positions, which is what keeps new borrowers out of those spans.
 pub type Occupancy {
   pub readonly layout: Layout,
   free: BitTree,
   pub readonly loose: BitTree,   // These have a page that may be moved.
   pub readonly fixed: BitTree,   // These have a page that has to stay where it is.
   spans: List<ClosedSpan> = [],  // These are in order of position.
+  closed: BitTree,               // These are in a span. It saves each pin a search of the spans.
   pub readonly closed_pages: Size = 0,
 }
   claim @layout.is_valid() and @free.size == @loose.size == @fixed.size == @layout.pages
   claim are_apart(@free, @loose, @fixed, @spans)
   claim are_in_order(@spans, @layout)
+  claim @closed.size == @layout.pages and are_marked(@spans, @closed)
   claim are_counted(@spans, @loose, @fixed)
   claim @closed_pages == @spans.sum(span => span.end - span.start)
   claim every method { @layout == old @layout }
@@ -79,7 +81,13 @@ pub fn Occupancy.new(layout: Layout) -> Occupancy {
 
   var free = BitTree.new(layout.pages)
   free.set_range(0, layout.pages, _ => u64.max_value())
-  Occupancy { layout, free, loose: BitTree.new(layout.pages), fixed: BitTree.new(layout.pages) }
+  Occupancy {
+    layout,
+    free,
+    loose: BitTree.new(layout.pages),
+    fixed: BitTree.new(layout.pages),
+    closed: BitTree.new(layout.pages),
+  }
 }
 
 // Returns the best free position for a movable page. The reserve is lent only once the ordinary
@@ -124,7 +132,7 @@ pub fn Occupancy.is_free(self, position: Size) -> Bool {
 pub fn Occupancy.is_in_span(self, position: Size) -> Bool {
   claim result == @is_closed(position)
 
-  @find_span(position) is not none
+  @closed.has(position)
 }
 
 fn Occupancy.first_ordinary(self, positions: BitTree) -> Size? {
@@ -267,6 +275,7 @@ pub fn Occupancy.close(edit self, chosen: Candidate, pages: Count) {
   @spans.insert(index, span)
   proof span_is_inserted(old @spans, @spans, index, span, @layout)
   @closed_pages += pages
+  @closed.set_range(span.start, span.end, _ => u64.max_value())
   @free.set_range(span.start, span.end, _ => 0)
 }
 
@@ -290,6 +299,7 @@ pub fn Occupancy.reopen(edit self, from: Size, to: Int) {
   span = @spans.remove(index)
   proof span_is_removed(old @spans, @spans, index, @layout)
   @closed_pages -= span.end - span.start
+  @closed.set_range(span.start, span.end, _ => 0)
   @free.set_range(span.start, span.end, at => ~(@loose.bits_from(at) | @fixed.bits_from(at)))
 }
 

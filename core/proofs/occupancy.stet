@@ -39,6 +39,12 @@ spec fn are_in_order(spans: [ClosedSpan], layout: Layout) -> Bool {
   }
 }
 
+spec fn are_marked(spans: [ClosedSpan], closed: BitTree) -> Bool {
+  opaque
+
+  every at: Int { closed.contains(at) == is_covered(spans, at) }
+}
+
 spec fn are_counted(spans: [ClosedSpan], loose: BitTree, fixed: BitTree) -> Bool {
   opaque
 
