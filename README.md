@@ -98,8 +98,8 @@ even of the page size. A call that's refused fails with a `Refusal`, and changes
 
 - **If memory is short,** a call fails with `:short_of(n)`. Free any n pages, and ask again.
 - **While a span is held,** `pin` fails with `:pinned` for a page in it that's already pinned. The
-  earlier pins stay good. Once they've ended, ask again: that's never refused, and moves the page out
-  of the span, so take its position from the new pin. That copy is no part of any step's budget.
+  earlier pins stay good. Once they've ended, ask again. A page that's still in the span is then
+  moved out, outside any step's budget, so take its position from the new pin.
 - **For several buffers,** ask for one span that holds them all, or begin them all before the first
   step, so that no page moves twice. Cheap spans may leave gaps between them, so a later one can be
   refused though all would have fitted side by side. To avoid gaps, align each span to its own size,

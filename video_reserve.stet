@@ -203,9 +203,9 @@ pub fn Region.position(self, handle: Handle) -> Size? {
   Int((try @table.get(handle)).position)
 }
 
-// Pins a page for a short job, such as one transfer to a device. It stays where it is, unless it's
-// a borrower in a span that's held. That one is moved out first, so that new pins can't keep the
-// span from clearing, which is refused while it's already pinned.
+// Pins a page where it is, for a short job such as one transfer to a device. But new pins mustn't
+// keep a span from clearing, so a borrower in a span that's held is moved out first, into the room
+// that's kept for it. That's refused while the borrower is pinned.
 pub fn Region.pin(edit self, handle: Handle) -> Pin fails Refusal {
   spec before = old self
   spec was_in_span = before.place(handle) is some(at) and before.is_closed(at)
