@@ -14,6 +14,10 @@ None.
 7. Playback gets the aligned span that's cheapest to clear. Only a pin that was already held when the
    span was chosen can keep it from clearing, whatever the menus do afterwards.
 8. No refusal can make a caller lose a pin or a span. A program that could drop one doesn't compile.
+9. Playback is never refused a pool, or given fewer buffers or a dearer set, when some placement
+   would have served it better. Each buffer is a span, under all of these rules.
+10. A step over several spans never copies more than its one budget, and no other way to spend that
+    would leave more of them ready.
 
 ## Other rules
 - Handles, pins and spans belong to the region that made them. Using one with another is the caller's
@@ -21,6 +25,7 @@ None.
 - Alignment counts from the start of the region, and promises nothing about an address.
 - A move doesn't wipe the position that it leaves.
 - `begin_clearing` chooses each span on its own, so the first may leave no place for a second.
+  `begin_pool` chooses its buffers together, and never moves a span that's already held.
 - Cheapest means the fewest pinned pages, and then the fewest copies. So a full span with no pins is
   chosen over a nearly empty one with a single pin.
 - A span is refused unless its borrowers have room, which is then kept for them: the menus are
@@ -28,6 +33,13 @@ None.
 - A movable page takes the lowest free position outside the reserve, or else the highest one in it.
   A borrower that's moved out of a span goes by the same rule, so it may stay in the reserve.
 - Of several spans that cost the same, the lowest is chosen. The choice isn't revisited.
+- A pool has the greatest number of buffers that has both a place and room, even if fewer would have
+  had no pins. Of pools that cost the same, it's the one whose first buffer is lowest, then whose
+  second is, and so on.
+- A pool is refused with `:no_span` if its fewest buffers have no place, whether or not they have
+  room. Otherwise `:short_of` says what the fewest lack.
+- A step over several spans takes those with no pinned page first. Each group goes by fewest
+  borrowers, counting the pinned ones, and then by lowest start. Nothing is remembered between steps.
 - A step passes over pinned pages, and is blocked only when no others remain.
 - No pin is granted in a span that's held. `pin` first moves an unpinned borrower to where a step
   would have put it, which is never refused and is no part of any step's `copied` or budget.
@@ -37,7 +49,7 @@ None.
 - A page may have any number of pins, but gets no more while it's in a span that's held. An unmovable
   page may be pinned too.
 - A step with a budget of 0 copies nothing, and only reports. A negative budget, or a span's size or
-  alignment below 1, is the caller's mistake, and panics.
+  alignment below 1, is the caller's mistake, and panics. So is a pool unless 1 <= fewest <= most <= 64.
 - A region has at most 2^32 pages, and neither it nor a page has more than 2^48 bytes. Its reserve
   may lie anywhere in it, and may be empty.
 - A region panics at its 2^63rd allocation, since counting from 1 again could bring a freed handle
