@@ -11,6 +11,7 @@ import ./core/layout as layouts
 import ./core/memory { Memory }
 import ./core/occupancy { ClosedSpan, Occupancy, span_is_closed }
 import ./core/page_table { PageTable, swapped }
+import ./core/slot_choice
 import ./core/span_search
 
 // The shape of a region, as in `Layout { pages: 1024, reserve_start: 768, reserve_pages: 256 }`.
@@ -41,6 +42,9 @@ pub type Status =
 
 // A number of pages that's at least 1.
 pub type Count = span_search.Count
+
+// A number of buffers, from 1 to 64.
+pub type PoolSize = slot_choice.PoolSize
 
 // The most pages that one step may copy.
 pub type Budget = Int where it >= 0
@@ -90,7 +94,9 @@ pub unique type Region {
   claim every pub method except [bytes, buffer] {
     if fails { identical(self, old self) }
   }
-  claim every method except [bytes, buffer, begin_clearing, release] { @has_same_spans(old self) }
+  claim every method except [bytes, buffer, begin_clearing, begin_pool, release] {
+    @has_same_spans(old self)
+  }
 
   // No call borrows the bytes to copy them itself. Only these have Memory copy them, and each has
   // its own limit.
@@ -346,6 +352,32 @@ pub fn Region.begin_clearing(edit self, pages: Count, alignment: Count = 1) -> S
   @check_room(pages)
   @occupancy.close(chosen, pages)
   Span { start: chosen.start, pages }
+}
+
+// Chooses equal spans all at once, and returns them in order of position. There are as many as have
+// both a place and room, from `fewest` to `most`. Together they have the fewest pinned pages, and
+// then the fewest pages to copy. Each is then just like a span from `begin_clearing`.
+pub fn Region.begin_pool(
+  edit self,
+  pages: Count,
+  fewest: PoolSize,
+  most: PoolSize,
+  alignment: Count = 1,
+) -> List<Span> fails Refusal {
+  require fewest <= most
+
+  slots = @occupancy.pool_slots(pages, alignment) else fail :no_span
+  fitting = slots.most_that_fit(most)
+  if fitting < fewest { fail :no_span }
+  @check_room(fewest * pages)
+
+  var pool = List<Span>()
+  for start in slots.cheapest(min(fitting, @available() / pages)) {
+    @occupancy.close(@occupancy.candidate_at(start, pages), pages)
+    pool.push(Span { start, pages })
+  }
+
+  pool
 }
 
 // Moves up to `budget` borrowers out of the span, passing over those that are pinned. Its time

@@ -4,7 +4,8 @@ part proofs/occupancy
 
 import ./bit_tree { BitTree, count_splits }
 import ./layout { Layout }
-import ./span_search { Candidate, Count }
+import ./pool_search { Slots }
+import ./span_search { Candidate, Cost, Count }
 
 // A span that's being cleared, or is in use. `borrowers` counts the pages that are still in it.
 pub data ClosedSpan { start: Size, end: Size, borrowers: Size }
@@ -248,7 +249,20 @@ pub fn Occupancy.cheapest_span(self, pages: Count, alignment: Count) -> Candidat
   best
 }
 
-// Closes a span that cheapest_span has just returned.
+// Returns the places where a pool's buffers could go, or none if the reserve is too small for one.
+pub fn Occupancy.pool_slots(self, pages: Count, alignment: Count) -> Slots? {
+  Slots.new(@fixed, @loose, @closed, @layout.reserve_start, @layout.reserve_end(), pages, alignment)
+}
+
+pub fn Occupancy.candidate_at(self, start: Size, pages: Size) -> Candidate {
+  end = start + pages
+  Candidate {
+    start,
+    cost: Cost { fixed: @fixed.count_in(start, end), loose: @loose.count_in(start, end) },
+  }
+}
+
+// Closes a span that cheapest_span or candidate_at has just returned.
 pub fn Occupancy.close(edit self, chosen: Candidate, pages: Count) {
   proved require @fits(chosen.start, pages) and chosen.is_counted(@fixed, @loose, pages)
   proved require @spare() >= pages

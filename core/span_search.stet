@@ -108,6 +108,23 @@ pub fn cheapest(
   best
 }
 
+// Counts a set's members in one span after another, all of one width.
+pub type Slider { window: Window, block: Size, width: Size }
+
+pub fn Slider.new(members: BitTree, start: Size, width: Size) -> Slider {
+  Slider { window: Window.new(members, start, width), block: start, width }
+}
+
+// The start can't be lower than the one before.
+pub fn Slider.count_at(edit self, members: BitTree, start: Size) -> Int {
+  while start - @block >= 64 {
+    @block += 64
+    @window.slide_to(members, @block, @width)
+  }
+
+  @window.count_after(start - @block)
+}
+
 // How many of a set's members are in a window, and which will leave and enter it over its next 64
 // moves.
 type Window { count: Int, leaving: u64, entering: u64 }

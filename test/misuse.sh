@@ -74,3 +74,17 @@ refused "$keep; held.pin = none; $unpin; $release" 'must be finished'
 refused "$keep; held.spans.clear(); $unpin; $release" 'must be finished'
 refused "$keep; held.spans.remove(0); $unpin; $release" 'must be finished'
 refused "$keep; if region.available() == 0 { return }; $unpin; $release" 'must be finished'
+
+# Nor can it lose a pool, or any one of its buffers.
+pool='var pool = region.begin_pool(1, 1, 2)'
+release='for kept in take pool { region.release(kept) }'
+check "$pool; region.release(pool.remove(0)); $release"
+refused '_ = region.begin_pool(1, 1, 2)' 'must be finished'
+refused 'region.begin_pool(1, 1, 2)' "isn't used"
+refused "$pool; _ = region.buffer(pool[0])" 'must be finished'
+refused "$pool; region.release(pool.remove(0))" 'must be finished'
+refused "$pool; _ = pool.pop(); $release" 'must be finished'
+refused "$pool; pool.truncate(1); $release" 'must be finished'
+refused "$pool; for kept in take pool { if kept.start == 1 { region.release(kept) } }" 'must be finished'
+refused "$pool; for kept in take pool { region.release(kept); break }" 'must be finished'
+refused "$pool; region.free(page); $release" 'without finishing the value in `pool`'

@@ -1,4 +1,4 @@
-import video_reserve { Handle, Layout, Region }
+import video_reserve { Handle, Layout, Region, Span }
 
 // Returns a region of four-byte pages, whose reserve comes after its ordinary pages.
 pub fn small_region(ordinary: Size, reserved: Size) -> Region {
@@ -51,6 +51,21 @@ pub fn ask_for_long_term_pin(edit region: Region, page: Handle) {
 pub fn ask_for_span(edit region: Region, pages: Int, alignment: Int = 1) {
   span = region.begin_clearing(pages, alignment)
   region.release(span)
+}
+
+pub fn ask_for_pool(edit region: Region, pages: Int, fewest: Int, most: Int, alignment: Int = 1) {
+  pool = region.begin_pool(pages, fewest, most, alignment)
+  release_all(edit region, pool)
+}
+
+pub fn release_all(edit region: Region, take spans: List<Span>) {
+  for span in take spans { region.release(span) }
+}
+
+pub fn starts(spans: [Span]) -> List<Int> {
+  var found = List<Int>()
+  for span in spans { found.push(span.start) }
+  found
 }
 
 pub fn label(number: Int) -> List<u8> { copy "#{number.zero_pad(3)}".bytes }
