@@ -35,6 +35,10 @@ fn Span.end(self) -> Int { @start + @pages }
 // What a step did: how many pages it copied, and how many borrowers are still in the span.
 pub data Progress { copied: Size, remaining: Size, status: Status }
 
+// What a step over several spans did. `remaining` and `status` are about all of them together, and
+// `ready` counts those that have no borrower, including any that had none before.
+pub data JointProgress { copied: Size, remaining: Size, ready: Size, status: Status }
+
 pub type Status =
   | cleared          // The span's buffer is ready.
   | under_way        // The budget ran out, and another step can copy more.
@@ -101,9 +105,15 @@ pub unique type Region {
   // No call borrows the bytes to copy them itself. Only these have Memory copy them, and each has
   // its own limit.
   claim every method except [bytes, buffer] { Memory.lent_offset never called }
-  claim every pub method except [bytes, buffer, allocate_unmovable, pin, pin_long_term, step] {
-    Memory.copy_page never called
-  }
+  claim every pub method except [
+    bytes,
+    buffer,
+    allocate_unmovable,
+    pin,
+    pin_long_term,
+    step,
+    step_all,
+  ] { Memory.copy_page never called }
   claim every pub method except [bytes, buffer, pin_long_term] { Memory.swap_pages never called }
 
 pub fn Region.new(layout: Layout) -> Region fails BadLayout {
@@ -443,6 +453,65 @@ fn Region.status(self, span: ClosedSpan) -> Status {
   if @occupancy.first_loose_in(span) is not none { return :under_way }
   pinned = @occupancy.first_fixed_in(span) else return :cleared
   :blocked(@table.handle_at(pinned))
+}
+
+// Moves up to `budget` borrowers out of any spans that you hold, so that as many as possible are
+// ready. It moves all of one span's unpinned borrowers before it touches the next. Spans with no
+// pinned page go first, and each group goes by fewest borrowers and then by lowest start. It looks
+// through the list once for each span that it touches, and takes no longer if the spans are large.
+pub fn Region.step_all(edit self, spans: [Span], budget: Budget) -> JointProgress {
+  var copied: Size = 0
+  while copied < budget and @next_to_clear(spans) is some(index) {
+    copied += @step(spans[index], budget - copied).copied
+  }
+
+  @joint_progress(spans, copied)
+}
+
+// A span's place in the order of `step_all`.
+data Turn { is_pinned: Bool, borrowers: Size, start: Size }
+
+Turn is Ordered
+
+// Returns the index of the span whose turn is first, of those that have an unpinned borrower. A
+// step changes no other span's turn, so asking again gives the order that held when `step_all`
+// began.
+fn Region.next_to_clear(self, spans: [Span]) -> Size? {
+  var next: Size? = none, first_turn: Turn? = none
+  for index, span in spans {
+    closed = @occupancy.span_at(span.start, span.end())
+    if @occupancy.first_loose_in(closed) is none { continue }
+    is_pinned = @occupancy.first_fixed_in(closed) is not none
+    turn = Turn { is_pinned, borrowers: closed.borrowers, start: closed.start }
+    if first_turn is some(earlier) and earlier <= turn { continue }
+    next = index
+    first_turn = turn
+  }
+
+  next
+}
+
+fn Region.joint_progress(self, spans: [Span], copied: Size) -> JointProgress {
+  var remaining: Size = 0, ready: Size = 0, is_under_way = false, lowest_pinned: Size? = none
+  for span in spans {
+    closed = @occupancy.span_at(span.start, span.end())
+    remaining += closed.borrowers
+    if closed.borrowers == 0 { ready += 1 }
+    if @occupancy.first_loose_in(closed) is not none { is_under_way = true }
+    if @occupancy.first_fixed_in(closed) is some(pinned) {
+      lowest_pinned = min(pinned, lowest_pinned else pinned)
+    }
+  }
+
+  status: Status = if is_under_way {
+    :under_way
+  } else if lowest_pinned is some(pinned) {
+    :blocked(@table.handle_at(pinned))
+  } else {
+    :cleared
+  }
+
+  JointProgress { copied, remaining, ready, status }
 }
 
 // Returns the span's own bytes, to read or change in place, or none while it still has a borrower.

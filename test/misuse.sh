@@ -84,6 +84,7 @@ refused 'region.begin_pool(1, 1, 2)' "isn't used"
 refused "$pool; _ = region.buffer(pool[0])" 'must be finished'
 refused "$pool; region.release(pool.remove(0))" 'must be finished'
 refused "$pool; _ = pool.pop(); $release" 'must be finished'
+refused "$pool; $release; _ = region.step_all(pool, 1)" 'moved'
 refused "$pool; pool.truncate(1); $release" 'must be finished'
 refused "$pool; for kept in take pool { if kept.start == 1 { region.release(kept) } }" 'must be finished'
 refused "$pool; for kept in take pool { region.release(kept); break }" 'must be finished'

@@ -3,6 +3,7 @@
 import runtime
 import sim
 import tasks
+import video_reserve { Span }
 import ./helpers { small_region }
 
 // Returns the message of the panic that the calls end in. Each test has a panic of its own for a
@@ -15,7 +16,7 @@ fn panic_of(calls: concurrent fn()) -> Text? {
 
 test "another region's span isn't taken for one that it only overlaps" {
   (start, pages) = each((4, 1), (4, 5), (6, 2), (5, 4), (0, 4))
-  call = each("release", "buffer", "step")
+  call = each("release", "buffer", "step", "step_all")
   message = panic_of(() => {
     var region = small_region(4, 4), other = small_region(start, pages)
     _own = region.begin_clearing(4)
@@ -23,7 +24,12 @@ test "another region's span isn't taken for one that it only overlaps" {
     match call {
       "release" => region.release(span)
       "buffer" => _ = region.buffer(span)
-      else => _ = region.step(span, 1)
+      "step" => _ = region.step(span, 1)
+      else => {
+        spans: List<Span> = [span]
+        _ = region.step_all(spans, each(0, 1))
+        panic("it wasn't noticed")
+      }
     }
 
     panic("it wasn't noticed")

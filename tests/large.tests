@@ -1,4 +1,5 @@
-import video_reserve { Handle, Layout, Region }
+import video_reserve { Handle, JointProgress, Layout, Region }
+import ./helpers { release_all, small_region, starts }
 
 // Random sessions are small. This region is large enough for its bit trees to have four levels.
 test "a full reserve in the middle of a large region clears with every page intact" {
@@ -55,4 +56,39 @@ test "the work of a copy doesn't grow with the region" {
   span = region.begin_clearing(8192)
   for steps in 1..=8192 { expect region.step(span, 1).remaining == 8192 - steps }
   region.release(span)
+}
+
+test "a pool of 4K frames fills the reserve, and its buffers are ready one after another" {
+  set_time_limit(120s)
+
+  var region = small_region(425_984, 98_304), pages = List<Handle>()
+  for number in 0..524_288 {
+    pages.push(region.allocate_movable())
+    edit bytes = region.bytes(pages[number]) else panic("the page was just allocated")
+    bytes.store_le32(0, u32(number))
+  }
+
+  for page in pages[..131_072] { region.free(page) }
+  pool = region.begin_pool(6075, 8, 64, alignment: 256)
+  expect starts(pool) == List.filled_by(16, rank => 425_984 + rank * 6144)
+  expect region.available() == 33_872
+  for steps in 1..380 {
+    expect region.step_all(pool, 256) == JointProgress {
+      copied: 256,
+      remaining: 16 * 6075 - 256 * steps,
+      ready: 256 * steps / 6075,  // This is first 1 at step 24.
+      status: :under_way,
+    }
+  }
+
+  expect region.step_all(pool, 256)
+    == JointProgress { copied: 176, remaining: 0, ready: 16, status: :cleared }
+
+  for span in pool {
+    edit buffer = region.buffer(span) else panic("the span is clear")
+    buffer.fill(0xff)
+  }
+
+  for number in 131_072..524_288 { expect region.bytes(pages[number])?.le32(0) == u32(number) }
+  release_all(edit region, pool)
 }
