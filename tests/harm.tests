@@ -18,6 +18,8 @@ data Owners {
 fn Owners.count_older_pins(edit self, session: Session, action: Action, outcome: Outcome) {
   match action {
     :begin_clearing(_, _) if outcome is :placed(_) => @older_pins.push(session.pins.size)
+    :begin_pool(_) if outcome is :pooled(starts) =>
+      @older_pins.grow_by(starts.size, session.pins.size)
     :release(index) => _ = @older_pins.remove(index)
     :unpin(index) => for edit count in @older_pins {
       if index < count { count -= 1 }
@@ -28,6 +30,14 @@ fn Owners.count_older_pins(edit self, session: Session, action: Action, outcome:
 
 fn is_inside(span: Span, position: Int?) -> Bool {
   position is some(at) and span.start <= at < span.start + span.pages
+}
+
+fn spans_and_budget(action: Action) -> (List<Int>, Int)? {
+  match action {
+    :step(index, budget) => ([index], budget)
+    :step_all(indexes, budget) => (indexes, budget)
+    else => none
+  }
 }
 
 // Takes one action, and checks that it harmed nobody.
@@ -73,13 +83,15 @@ fn check_moves(
     }
   }
 
-  if action is :step(index, budget) and outcome is :stepped(report) {
+  if spans_and_budget(action) is some((indexes, budget)) and outcome is :stepped(report) {
+    left = indexes.map(index => after.count(position => is_inside(session.spans[index], position)))
     expect moved <= budget and moved == report.copied
-    expect report.remaining == after.count(position => is_inside(session.spans[index], position))
+    expect report.remaining == left.sum() and report.ready == left.count(pages => pages == 0)
     expect report.is_cleared == (report.remaining == 0)
     expect report.is_cleared or report.blocker is not none or moved == budget
     if report.blocker is some(page) {
-      expect is_inside(session.spans[index], after[page])
+      index = indexes.first_where(index => is_inside(session.spans[index], after[page]))
+        else panic("the blocker isn't in the step's spans")
       expect session.pins[..owners.older_pins[index]].any(pin => pin.page == session.handles[page])
     }
   } else {

@@ -1,7 +1,7 @@
 // Compares a region with a plain version, which keeps no counts or indexes and searches every time.
 import random
 import video_reserve { Layout, Refusal, Region }
-import ./session { Action, Outcome, Report, Session, opening, random_layout }
+import ./session { Action, Outcome, Report, Request, Session, opening, random_layout }
 
 data Range { start: Int, end: Int }
 
@@ -64,13 +64,15 @@ fn Model.add_page(edit self, at: Int) {
   @allocated += 1
 }
 
-fn Model.begin_clearing(edit self, pages: Int, alignment: Int) -> Int {
-  starts = @positions(start => {
+fn Model.places(self, pages: Int, alignment: Int) -> List<Int> {
+  @positions(start => {
     start % alignment == 0
       and pages.all_below(k => @in_reserve(start + k) and not @in_span(start + k))
   })
+}
 
-  start = starts.min_by(start => {
+fn Model.begin_clearing(edit self, pages: Int, alignment: Int) -> Int {
+  start = @places(pages, alignment).min_by(start => {
     inside = @pages_in(Range { start, end: start + pages })
     (inside.count(page => @pinned.has(page)), inside.size, start)
   }) else fail Refusal.no_span
@@ -80,6 +82,57 @@ fn Model.begin_clearing(edit self, pages: Int, alignment: Int) -> Int {
   start
 }
 
+// The fields are in the order that makes one pool better than another.
+data Pool { pinned: Int = 0, pages: Int = 0, starts: List<Int> = [] }
+
+Pool is Ordered
+
+// Returns, for each place, the best pool that adds a last buffer there to one of the given pools.
+fn Model.grow(self, pools: [Pool], request: Request) -> List<Pool> {
+  @places(request.pages, request.alignment).filter_map(start => {
+    below = try pools.filter(pool => pool.starts.all(other => other + request.pages <= start)).min()
+    inside = @pages_in(Range { start, end: start + request.pages })
+    Pool {
+      pinned: below.pinned + inside.count(page => @pinned.has(page)),
+      pages: below.pages + inside.size,
+      starts: below.starts + [start],
+    }
+  })
+}
+
+fn Model.begin_pool(edit self, request: Request) -> List<Int> {
+  var pools: List<Pool> = [Pool {}], chosen = List<Int>()
+  for count in 1..=request.most {
+    pools = @grow(pools, request)
+    if count == request.fewest {
+      if pools.is_empty() { fail Refusal.no_span }
+      @need(count * request.pages)
+    }
+
+    if count * request.pages <= @available() and pools.min() is some(best) { chosen = best.starts }
+  }
+
+  for start in chosen { @spans.push(Range { start, end: start + request.pages }) }
+  chosen
+}
+
+fn Model.step_all(edit self, spans: [Range], budget: Int) -> Report {
+  in_turn = spans.sorted_by(span => {
+    (@pages_in(span).any(page => @pinned.has(page)), @pages_in(span).size, span.start)
+  })
+
+  var copied = 0
+  for span in in_turn { copied += @step(span, budget - copied).copied }
+  left = spans.sorted_by(span => span.start).flat_map(span => @pages_in(span))
+  Report {
+    copied,
+    remaining: left.size,
+    ready: spans.count(span => @pages_in(span).is_empty()),
+    is_cleared: left.is_empty(),
+    blocker: if left.all(page => @pinned.has(page)) { left.first() } else { none },
+  }
+}
+
 fn Model.step(edit self, span: Range, budget: Int) -> Report {
   movable = @positions(at => span.start <= at < span.end and @can_move(at))
   for at in movable.first_items(budget) { @move_away(at) }
@@ -87,6 +140,7 @@ fn Model.step(edit self, span: Range, budget: Int) -> Report {
   Report {
     copied: min(budget, movable.size),
     remaining: left.size,
+    ready: Int(left.is_empty()),
     is_cleared: left.is_empty(),
     blocker: if left.all(page => @pinned.has(page)) { left.first() } else { none },
   }
@@ -133,6 +187,9 @@ fn Model.perform(edit self, action: Action) -> Outcome {
     :begin_clearing(pages, alignment) => return :placed(@begin_clearing(pages, alignment))
     :step(index, budget) => return :stepped(@step(@spans[index], budget))
     :release(index) => _ = @spans.remove(index)
+    :begin_pool(request) => return :pooled(@begin_pool(request))
+    :step_all(indexes, budget) =>
+      return :stepped(@step_all(indexes.map(index => @spans[index]), budget))
   }
 
   :done

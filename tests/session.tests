@@ -1,6 +1,7 @@
 // Drives a region with random calls, for the tests that watch what happens.
 import random { Rng }
-import video_reserve { Handle, Layout, Pin, Refusal, Region, Span }
+import video_reserve { Handle, Layout, Pin, Refusal, Region, Span, Status }
+import ./helpers { starts }
 
 // Pages are numbered in the order they were allocated. Pins and spans are picked by their index
 // among those that are still held.
@@ -14,11 +15,15 @@ pub type Action =
   | begin_clearing(Int, Int)  // These are the size and the alignment.
   | step(Int, Int)            // These are the span and the budget.
   | release(Int)
+  | begin_pool(Request)
+  | step_all(List<Int>, Int)  // These are the spans and the budget.
 
-pub type Outcome = done | refused(Refusal) | placed(Int) | stepped(Report)
+pub data Request { pages: Int, fewest: Int, most: Int, alignment: Int }
 
-// A step's Progress, with a page's number in place of its handle.
-pub data Report { copied: Int, remaining: Int, is_cleared: Bool, blocker: Int? }
+pub type Outcome = done | refused(Refusal) | placed(Int) | pooled(List<Int>) | stepped(Report)
+
+// A step's Progress or JointProgress, with a page's number in place of its handle.
+pub data Report { copied: Int, remaining: Int, ready: Int, is_cleared: Bool, blocker: Int? }
 
 pub data Session {
   region: Region,
@@ -45,7 +50,7 @@ pub fn opening(layout: Layout) -> List<Action> {
 }
 
 pub fn Session.random_action(self, edit rng: Rng) -> Action {
-  match rng.below(20) {
+  match rng.below(25) {
     0..=4 => :free(@random_page(edit rng))
     5..=6 => :pin(@random_page(edit rng))
     7 => :pin_long_term(@random_page(edit rng))
@@ -55,8 +60,29 @@ pub fn Session.random_action(self, edit rng: Rng) -> Action {
     13..=15 if @spans.size > 0 => :step(rng.below(@spans.size), rng.below(4))
     16 if @spans.size > 0 => :release(rng.below(@spans.size))
     17 => :allocate_unmovable
+    20 => :begin_pool(@random_request(edit rng))
+    21..=22 => :step_all(@random_spans(edit rng), rng.below([4, 20][rng.below(2)]))
+    23..=24 if @spans.size > 1 => :release(rng.below(@spans.size))
     else => :allocate_movable
   }
+}
+
+fn Session.random_request(self, edit rng: Rng) -> Request {
+  fewest = rng.between(1, 3)
+  Request {
+    pages: rng.between(1, @region.layout.reserve_pages / [3, 12][rng.below(2)] + 1),
+    fewest,
+    most: rng.between(fewest, 6),
+    alignment: rng.between(1, 4),
+  }
+}
+
+// Picks most of the spans, in any order.
+fn Session.random_spans(self, edit rng: Rng) -> List<Int> {
+  var indexes = List.filled_by(@spans.size, index => index)
+  rng.shuffle(edit indexes)
+  if rng.below(3) == 0 { _ = indexes.pop() }
+  indexes
 }
 
 // Picks a page that's usually still there, and sometimes has been freed.
@@ -87,6 +113,13 @@ fn Session.call(edit self, action: Action) -> Outcome {
     }
     :step(index, budget) => return :stepped(@step(index, budget))
     :release(index) => @region.release(@spans.remove(index))
+    :begin_pool(Request { pages, fewest, most, alignment }) => {
+      pool = @region.begin_pool(pages, fewest, most, alignment)
+      placed = starts(pool)
+      @spans.append(pool)
+      return :pooled(placed)
+    }
+    :step_all(indexes, budget) => return :stepped(@step_all(indexes, budget))
   }
 
   :done
@@ -100,11 +133,30 @@ fn Session.keep_pin(edit self, take pin: Pin) -> Outcome {
 
 fn Session.step(edit self, index: Int, budget: Int) -> Report {
   progress = @region.step(@spans[index], budget)
+  @report(progress.copied, progress.remaining, Int(progress.status == :cleared), progress.status)
+}
+
+// Moves the spans to a list of their own for the step, and then puts them back where they were.
+fn Session.step_all(edit self, indexes: [Int], budget: Int) -> Report {
+  order = starts(@spans)
+  var picked = List<Span>()
+  for index in indexes {
+    picked.push(@spans.remove(starts(@spans).find(order[index]) else panic("it's picked once")))
+  }
+
+  progress = @region.step_all(picked, budget)
+  @spans.append(picked)
+  @spans.sort_by(span => order.find(span.start) else panic("it was there before"))
+  @report(progress.copied, progress.remaining, progress.ready, progress.status)
+}
+
+fn Session.report(self, copied: Int, remaining: Int, ready: Int, status: Status) -> Report {
   Report {
-    copied: progress.copied,
-    remaining: progress.remaining,
-    is_cleared: progress.status == :cleared,
-    blocker: if progress.status is :blocked(handle) { @handles.find(handle) } else { none },
+    copied,
+    remaining,
+    ready,
+    is_cleared: status == :cleared,
+    blocker: if status is :blocked(handle) { @handles.find(handle) } else { none },
   }
 }
 
