@@ -61,6 +61,14 @@ fn time_search(edit region: Region, alignment: Int) {
   })
 }
 
+fn time_pool(edit region: Region, pages: Int, count: Int, alignment: Int) {
+  timed("a pool of {count} x {pages} pages aligned to {alignment}", 20, () => {
+    for _ in 0..20 {
+      for span in take region.begin_pool(pages, count, count, alignment) { region.release(span) }
+    }
+  })
+}
+
 fn time_clearing(edit region: Region) {
   span = region.begin_clearing(16 * frame_pages, 256)
   var steps = List<Duration>(), copied = 0
@@ -98,6 +106,8 @@ fn main() {
   rng.shuffle(edit pages)
   for page in pages.split_off(layout.pages * 3 / 4) { region.free(page) }
   for alignment in [1, 256] { time_search(edit region, alignment) }
+  for alignment in [1, 256] { time_pool(edit region, frame_pages, 16, alignment) }
+  time_pool(edit region, 1, 64, 1)
   time_clearing(edit region)
 
   borrowers = pages.filter(page => region.position(page) is some(at) and at >= layout.reserve_start)
