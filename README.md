@@ -76,6 +76,51 @@ A span is given back in the same way, with `release`. You can keep either in you
 records, which then can't be dropped until you've emptied them, as in
 `for pin in take pins { region.unpin(pin) }`.
 
+## A pool of buffers
+A decoder needs many equal buffers. Ask for them together, since spans that are chosen one by one may
+leave useless gaps, and clear them under one budget.
+
+```stet
+import tv/video_reserve { Handle, Layout, Region }
+
+fn main() {
+  // The menus fill the region, and then drop 500 posters from outside the reserve.
+  var region = Region.new(Layout { pages: 1024, reserve_start: 512, reserve_pages: 512 })
+  var posters = List<Handle>()
+  for _ in 0..1024 { posters.push(region.allocate_movable()) }
+  for poster in posters[..500] { region.free(poster) }
+
+  // The decoder can play with 3 frames of 100 pages, and would like 8.
+  pool = region.begin_pool(100, fewest: 3, most: 8, alignment: 16)
+  loop {
+    progress = region.step_all(pool, budget: 128)
+    Console.print("{progress.ready} of {pool.size} frames are ready")  // Start on those here.
+    match progress.status {
+      :cleared => break
+      :under_way => {}                                        // Draw the menus here.
+      :blocked(page) => Console.print("waiting for {page}")  // Let its pin end here.
+    }
+  }
+
+  for span in pool {
+    if edit region.buffer(span) is some(frame) { frame.fill(0) }
+  }
+
+  for span in take pool { region.release(span) }
+}
+```
+
+- **`begin_pool` gives as many buffers as have both a place and room,** from `fewest` to `most`, which
+  is at most 64. Together they have the fewest pinned pages, and then the fewest pages. The gaps
+  between them stay lent. If `fewest` have no place, it fails with `:no_span`, and otherwise if they
+  have no room, with `:short_of(n)`.
+- **A pool is a list of ordinary spans,** in order of position. You can add other spans to it, or give
+  one back early, as in `region.release(pool.remove(2))`.
+- **`step_all` takes any list of spans that you hold,** and moves all of one's unpinned borrowers before
+  it touches the next. Spans with no pinned page go first, and each group goes by fewest borrowers
+  and then by lowest start. So the first buffer to be ready needn't be the first in the list: ask
+  `buffer` which ones are. The step is blocked only when no unpinned borrower is left in any of them.
+
 ## The calls
 Positions, sizes, alignments and budgets are all in pages, and positions count from the start of the
 region. So does alignment: the region is on the heap, and a buffer's address needn't be a multiple
@@ -92,6 +137,8 @@ even of the page size. A call that's refused fails with a `Refusal`, and changes
 | `unpin(pin)` | Ends a pin | 0 |
 | `begin_clearing(pages, alignment)` | Chooses a span, and closes it to new borrowers and pins | 0 |
 | `step(span, budget)` | Moves borrowers out, and says what remains or which pinned page is in the way | `budget` |
+| `begin_pool(pages, fewest, most, alignment)` | Chooses several equal spans at once, and closes them | 0 |
+| `step_all(spans, budget)` | Steps over several spans, and also says how many are ready | `budget` |
 | `buffer(span)` | Returns the span's bytes, once it's clear | 0 |
 | `release(span)` | Lends the span again, whether or not it was cleared | 0 |
 | `available()` | Says how many more movable pages can be allocated | 0 |
@@ -100,11 +147,6 @@ even of the page size. A call that's refused fails with a `Refusal`, and changes
 - **While a span is held,** `pin` fails with `:pinned` for a page in it that's already pinned. The
   earlier pins stay good. Once they've ended, ask again. A page that's still in the span is then
   moved out, outside any step's budget, so take its position from the new pin.
-- **For several buffers,** ask for one span that holds them all, or begin them all before the first
-  step, so that no page moves twice. Cheap spans may leave gaps between them, so a later one can be
-  refused though all would have fitted side by side. To avoid gaps, align each span to its own size,
-  which needn't be a power of two. That leaves out any of the reserve that comes before the first
-  multiple of that size.
 - **Memory isn't zeroed** between owners. Wipe a buffer before you release it if it holds protected
   video. A page that moves leaves a copy behind that its owner can't wipe, so keep secrets in
   unmovable pages.

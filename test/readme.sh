@@ -21,3 +21,8 @@ prints 1 '212 pages to go
 
 prints 2 'transferring from 0 to 1
 the page has been freed'
+
+prints 3 '1 of 4 frames are ready
+2 of 4 frames are ready
+3 of 4 frames are ready
+4 of 4 frames are ready'
