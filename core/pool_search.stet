@@ -46,6 +46,6 @@ pub fn Slots.most_that_fit(self, most: PoolSize) -> Size {
 }
 
 // Returns the starts of the cheapest pool of that many buffers, which have to have a place.
-pub fn Slots.cheapest(self, count: PoolSize) -> List<Size> {
-  slot_choice.cheapest(@prices, @stride, count).map(slot => Size(@first + slot * @alignment))
+pub fn Slots.cheapest(self, count: PoolSize) -> List<Int> {
+  slot_choice.cheapest(@prices, @stride, count).map(slot => @first + slot * @alignment)
 }

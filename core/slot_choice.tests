@@ -37,8 +37,8 @@ test "each of 64 slots passes over a dear one" {
 }
 
 // The plain version lists every choice of slots that aren't barred, of any number.
-fn every_choice(prices: [Price], stride: Size) -> List<List<Size>> {
-  var choices: List<List<Size>> = [[]]
+fn every_choice(prices: [Price], stride: Size) -> List<List<Int>> {
+  var choices: List<List<Int>> = [[]]
   for slot, price in prices {
     if price == barred { continue }
     earlier = choices.filter(choice => choice.all(chosen => chosen + stride <= slot))
