@@ -11,6 +11,7 @@ import ./core/layout as layouts
 import ./core/memory { Memory }
 import ./core/occupancy { ClosedSpan, Occupancy, span_is_closed }
 import ./core/page_table { PageTable, swapped }
+import ./core/pool_search
 import ./core/slot_choice
 import ./core/span_search
 
@@ -376,13 +377,14 @@ pub fn Region.begin_pool(
 ) -> List<Span> fails Refusal {
   require fewest <= most
 
-  slots = @occupancy.pool_slots(pages, alignment) else fail :no_span
-  fitting = slots.most_that_fit(most)
-  if fitting < fewest { fail :no_span }
+  // Even if the fewest have no room, the refusal depends on whether they have a place.
+  wanted = (@available() / pages).clamp(fewest, most)
+  starts = pool_search.best_pool(@occupancy, pages, alignment, wanted)
+  if starts.size < fewest { fail :no_span }
   @check_room(fewest * pages)
 
   var pool = List<Span>()
-  for start in slots.cheapest(min(fitting, @available() / pages)) {
+  for start in starts {
     @occupancy.close(@occupancy.candidate_at(start, pages), pages)
     pool.push(Span { start, pages })
   }

@@ -4,7 +4,6 @@ part proofs/occupancy
 
 import ./bit_tree { BitTree, count_splits }
 import ./layout { Layout }
-import ./pool_search { Slots }
 import ./span_search { Candidate, Cost, Count }
 
 // A span that's being cleared, or is in use. `borrowers` counts the pages that are still in it.
@@ -18,7 +17,7 @@ pub type Occupancy {
   pub readonly loose: BitTree,   // These have a page that may be moved.
   pub readonly fixed: BitTree,   // These have a page that has to stay where it is.
   spans: List<ClosedSpan> = [],  // These are in order of position.
-  closed: BitTree,               // These are in a span. It saves each pin a search of the spans.
+  pub readonly closed: BitTree,  // These are in a span. It saves each pin a search of the spans.
   pub readonly closed_pages: Size = 0,
 }
   claim @layout.is_valid() and @free.size == @loose.size == @fixed.size == @layout.pages
@@ -247,11 +246,6 @@ pub fn Occupancy.cheapest_span(self, pages: Count, alignment: Count) -> Candidat
   }
 
   best
-}
-
-// Returns the places where a pool's buffers could go, or none if the reserve is too small for one.
-pub fn Occupancy.pool_slots(self, pages: Count, alignment: Count) -> Slots? {
-  Slots.new(@fixed, @loose, @closed, @layout.reserve_start, @layout.reserve_end(), pages, alignment)
 }
 
 pub fn Occupancy.candidate_at(self, start: Size, pages: Size) -> Candidate {
