@@ -75,6 +75,29 @@ pub spec fn Region.prefers(self, start: Int, other: Int, pages: Int) -> Bool {
   more_pinned > 0 or (more_pinned == 0 and (more_pages > 0 or (more_pages == 0 and other >= start)))
 }
 
+// Whether buffers at these starts would each have a place, in order, and wouldn't overlap.
+pub spec fn Region.has_place_for_pool(self, starts: [Int], pages: Int, alignment: Count) -> Bool {
+  every rank, start in starts {
+    @has_place_for(start, pages, alignment)
+      and every earlier in 0..rank { starts[earlier] + pages <= start }
+  }
+}
+
+// Whether one pool has fewer pinned pages than another of as many buffers, or else fewer pages, or
+// else has no buffer that's higher than the other's.
+pub spec fn Region.prefers_pool(self, starts: [Int], other: [Int], pages: Int) -> Bool {
+  more_pinned =
+    other.sum(at => @pinned_in(at, at + pages)) - starts.sum(at => @pinned_in(at, at + pages))
+  more_pages =
+    other.sum(at => @pages_in(at, at + pages)) - starts.sum(at => @pages_in(at, at + pages))
+  is_lowest = every rank, start in starts { rank < other.size and start <= other[rank] }
+  other.size == starts.size
+    and (more_pinned > 0
+      or (more_pinned == 0 and (more_pages > 0 or (more_pages == 0 and is_lowest))))
+}
+
+pub spec fn starts_of(spans: [Span]) -> [Int] { spans.map(span => Int(span.start)) }
+
 // Whether a status says what the comments on Status promise.
 pub spec fn Region.is_true_of(self, span: Span, status: Status) -> Bool {
   match status {
@@ -99,6 +122,20 @@ pub spec fn Region.has_closed(self, other: Region, span: Span) -> Bool {
     and (every at in span.start..end { not other.is_closed(at) })
     and every held: Span {
       @holds(held) == (other.holds(held) or (held.start == span.start and held.pages == span.pages))
+    }
+}
+
+// Whether the spans that are held are those of another region, and these new ones.
+pub spec fn Region.has_closed_all(self, other: Region, spans: [Span]) -> Bool {
+  (every span in spans { @holds(span) and not other.is_closed(span.start) })
+    and (every at: Int {
+      @is_closed(at)
+        == (other.is_closed(at) or any span in spans { span.start <= at < span.start + span.pages })
+    })
+    and every held: Span {
+      @holds(held)
+        == (other.holds(held)
+          or any span in spans { held.start == span.start and held.pages == span.pages })
     }
 }
 

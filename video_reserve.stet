@@ -4,7 +4,7 @@
 pub module
 
 // rules.stet defines the words that the claims use.
-part rules, proofs/region
+part rules, proofs/region, proofs/pool
 
 import ./core/bit_tree { count_is_zero }
 import ./core/layout as layouts
@@ -99,7 +99,7 @@ pub unique type Region {
   claim every pub method except [bytes, buffer] {
     if fails { identical(self, old self) }
   }
-  claim every method except [bytes, buffer, begin_clearing, begin_pool, release] {
+  claim every method except [bytes, buffer, begin_clearing, begin_pool, close_all, release] {
     @has_same_spans(old self)
   }
 
@@ -377,14 +377,87 @@ pub fn Region.begin_pool(
 ) -> List<Span> fails Refusal {
   require fewest <= most
 
+  spec before = old self
+  spec is_possible = any other: List<Int> {
+    other.size == fewest and before.has_place_for_pool(other, pages, alignment)
+  }
+
+  // It's refused only if the fewest have no place, or no room.
+  claim if not is_possible {
+    fails :no_span
+  } else if before.available() < fewest * pages {
+    fails :short_of(missing) and missing == fewest * pages - before.available()
+  } else {
+    succeeds
+  }
+
+  claim if succeeds {
+    fewest <= result.size <= most
+      and before.has_place_for_pool(starts_of(result), pages, alignment)
+      and every span in result { span.pages == pages }
+  }
+
+  // No pool that it could have chosen is larger, or as large and cheaper.
+  claim if succeeds {
+    every other: List<Int> {
+      if other.size <= most
+          and other.size * pages <= before.available()
+          and before.has_place_for_pool(other, pages, alignment) {
+        other.size < result.size or before.prefers_pool(starts_of(result), other, pages)
+      }
+    }
+  }
+
+  claim if succeeds {
+    @has_closed_all(before, result) and @available() == before.available() - result.size * pages
+  }
+
+  claim @has_same_pages(before) and every handle: Handle { @place(handle) == before.place(handle) }
+  claim terminates
+  claim never panics
+
   // Even if the fewest have no room, the refusal depends on whether they have a place.
   wanted = (@available() / pages).clamp(fewest, most)
   starts = pool_search.best_pool(@occupancy, pages, alignment, wanted)
+  proof best_pool_is_preferred(before, starts, pages, alignment, wanted)
   if starts.size < fewest { fail :no_span }
+  proof fewest_have_a_place(before, starts, pages, alignment, fewest)
   @check_room(fewest * pages)
+  @close_all(starts, pages)
+}
+
+fn Region.close_all(edit self, starts: [Int], pages: Count) -> List<Span> {
+  proved require @has_place_for_pool(starts, pages, 1) and starts.size * pages <= @available()
+
+  spec before = old self
+
+  claim starts_of(result) == starts and every span in result { span.pages == pages }
+  claim @has_closed_all(before, result) and @available() == before.available() - starts.size * pages
+  claim @table == before.table
+  claim never panics
 
   var pool = List<Span>()
-  for start in starts {
+  for done, start in starts {
+    invariant @occupancy.layout == @layout
+    invariant @occupancy.loose == before.occupancy.loose
+      and @occupancy.fixed == before.occupancy.fixed
+    invariant @occupancy.closed_pages == before.occupancy.closed_pages + done * pages
+    invariant pool.size == done
+      and every rank, span in pool { span.start == starts[rank] and span.pages == pages }
+    invariant every at: Int {
+      @occupancy.is_closed(at)
+        == (before.is_closed(at)
+          or any rank in 0..done { starts[rank] <= at < starts[rank] + pages })
+    }
+
+    invariant every from: Int {
+      every to: Int {
+        @occupancy.has_span(from, to)
+          == (before.occupancy.has_span(from, to)
+            or (to == from + pages and any rank in 0..done { starts[rank] == from }))
+      }
+    }
+
     @occupancy.close(@occupancy.candidate_at(start, pages), pages)
     pool.push(Span { start, pages })
   }

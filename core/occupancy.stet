@@ -2,7 +2,7 @@
 
 part proofs/occupancy
 
-import ./bit_tree { BitTree, count_splits }
+import ./bit_tree { BitTree, count_is_zero, count_splits }
 import ./layout { Layout }
 import ./span_search { Candidate, Cost, Count }
 
@@ -249,6 +249,11 @@ pub fn Occupancy.cheapest_span(self, pages: Count, alignment: Count) -> Candidat
 }
 
 pub fn Occupancy.candidate_at(self, start: Size, pages: Size) -> Candidate {
+  proved require start + pages <= @layout.pages
+
+  claim result.start == start and result.is_counted(@fixed, @loose, pages)
+  claim never panics
+
   end = start + pages
   Candidate {
     start,

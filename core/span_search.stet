@@ -111,17 +111,38 @@ pub fn cheapest(
 // Counts a set's members in one span after another, all of one width.
 pub type Slider { window: Window, block: Size, width: Size }
 
+// Whether a slider counts that set's spans of that width, and hasn't gone past a start.
+pub spec fn Slider.can_reach(self, members: BitTree, start: Int, width: Int) -> Bool {
+  @width == width and @block <= start and @window.is_at(members, @block, width)
+}
+
 pub fn Slider.new(members: BitTree, start: Size, width: Size) -> Slider {
+  proved require start + width <= 1 << 32
+
+  claim result.can_reach(members, start, width)
+  claim never panics
+
   Slider { window: Window.new(members, start, width), block: start, width }
 }
 
-// The start can't be lower than the one before.
 pub fn Slider.count_at(edit self, members: BitTree, start: Size) -> Int {
+  proved require @can_reach(members, start, @width) and start + @width <= 1 << 32
+
+  claim result == members.count(start, start + old @width)
+    and @can_reach(members, start, old @width)
+  claim terminates
+  claim never panics
+
   while start - @block >= 64 {
+    invariant @can_reach(members, start, old @width)
+    decreases start - @block
+
+    proof window_counts(@window, members, @block, @width)
     @block += 64
     @window.slide_to(members, @block, @width)
   }
 
+  proof window_counts(@window, members, @block, @width)
   @window.count_after(start - @block)
 }
 
