@@ -111,6 +111,71 @@ pub spec fn Region.is_true_of(self, span: Span, status: Status) -> Bool {
   }
 }
 
+pub spec fn Region.borrowers(self, span: Span) -> Int {
+  @pages_in(span.start, span.start + span.pages)
+}
+
+pub spec fn Region.pinned_borrowers(self, span: Span) -> Int {
+  @pinned_in(span.start, span.start + span.pages)
+}
+
+pub spec fn Region.has_unpinned(self, span: Span) -> Bool {
+  @borrowers(span) > @pinned_borrowers(span)
+}
+
+// Whether no span is listed twice. Spans can't be copied, so that's true of any one region's.
+pub spec fn are_distinct(spans: [Span]) -> Bool {
+  every i, span in spans {
+    every j in 0..i { spans[j].start != span.start }
+  }
+}
+
+// Whether one span has to lose all of its unpinned borrowers before a step touches another.
+pub spec fn Region.goes_before(self, span: Span, other: Span) -> Bool {
+  if (@pinned_borrowers(span) == 0) != (@pinned_borrowers(other) == 0) {
+    @pinned_borrowers(span) == 0
+  } else if @borrowers(span) != @borrowers(other) {
+    @borrowers(span) < @borrowers(other)
+  } else {
+    span.start < other.start
+  }
+}
+
+// Whether a span has lost borrowers only if those that went before it have none left to lose.
+pub spec fn Region.has_kept_order(self, before: Region, spans: [Span]) -> Bool {
+  every span in spans {
+    every later in spans {
+      if before.goes_before(span, later) and @has_unpinned(span) {
+        @borrowers(later) == before.borrowers(later)
+      }
+    }
+  }
+}
+
+// How many of the spans would be ready, if each could spend its share of a budget.
+pub spec fn Region.ready_with(self, spans: [Span], shares: [Int]) -> Int {
+  range_list(0, spans.size).count(i => {
+    0 <= i < min(spans.size, shares.size)
+      and @pinned_borrowers(spans[i]) == 0
+      and @borrowers(spans[i]) <= shares[i]
+  })
+}
+
+// Whether a status is true of several spans together.
+pub spec fn Region.is_true_of_all(self, spans: [Span], status: Status) -> Bool {
+  match status {
+    :cleared => every span in spans { @is_clear(span) }
+    :under_way => any span in spans { @is_true_of(span, :under_way) }
+    :blocked(first) => (any span in spans { @is_in(span, first) }) and every span in spans {
+      every handle: Handle {
+        if @is_in(span, handle) {
+          @pins(handle) > 0 and (@place(first) else 0) <= (@place(handle) else 0)
+        }
+      }
+    }
+  }
+}
+
 // Whether the spans that are held are those of another region, and one more.
 pub spec fn Region.has_closed(self, other: Region, span: Span) -> Bool {
   end = span.start + span.pages

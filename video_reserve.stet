@@ -4,7 +4,7 @@
 pub module
 
 // rules.stet defines the words that the claims use.
-part rules, proofs/region, proofs/pool
+part rules, proofs/region, proofs/pool, proofs/joint_step
 
 import ./core/bit_tree { count_is_zero }
 import ./core/layout as layouts
@@ -38,7 +38,7 @@ pub data Progress { copied: Size, remaining: Size, status: Status }
 
 // What a step over several spans did. `remaining` and `status` are about all of them together, and
 // `ready` counts those that have no borrower, including any that had none before.
-pub data JointProgress { copied: Size, remaining: Size, ready: Size, status: Status }
+pub data JointProgress { copied: Budget, remaining: Size, ready: Size, status: Status }
 
 pub type Status =
   | cleared          // The span's buffer is ready.
@@ -535,9 +535,64 @@ fn Region.status(self, span: ClosedSpan) -> Status {
 // pinned page go first, and each group goes by fewest borrowers and then by lowest start. It looks
 // through the list once for each span that it touches, and takes no longer if the spans are large.
 pub fn Region.step_all(edit self, spans: [Span], budget: Budget) -> JointProgress {
-  var copied: Size = 0
+  spec before = old self
+
+  // It panics unless the region holds each of these spans.
+  claim every span in spans { before.holds(span) }
+
+  // It moves their borrowers in turn, and no other page.
+  claim @has_kept_order(before, spans)
+  claim every handle: Handle {
+    @place(handle) == before.place(handle) or any span in spans { before.is_in(span, handle) }
+  }
+
+  claim if are_distinct(spans) {
+    result.remaining == spans.sum(span => before.borrowers(span)) - result.copied
+  }
+
+  // Its report is true, and it stops only when the budget is spent or no borrower can move.
+  claim result.remaining == spans.sum(span => @borrowers(span))
+  claim result.ready == spans.count(span => @borrowers(span) == 0)
+  claim @is_true_of_all(spans, result.status)
+  claim if result.status == :under_way { result.copied == budget }
+
+  // It keeps to its budget, and no other way to share that out would leave more spans ready.
+  claim Memory.copy_page.calls.size == result.copied and result.copied <= budget
+  claim every shares: List<Int> {
+    if are_distinct(spans)
+        and shares.size == spans.size
+        and shares.all(share => share >= 0)
+        and shares.sum() <= budget {
+      before.ready_with(spans, shares) <= result.ready
+    }
+  } by {
+    no_shares_do_better(before, self, spans, shares)
+  }
+
+  claim @has_same_pages(before) and @available() == before.available()
+  claim if (every span in spans { before.holds(span) }) { occupancy.foreign_span never called }
+  claim if are_distinct(spans) { repeated_span never called }
+  claim never panics except [occupancy.foreign_span, repeated_span]
+  claim terminates
+  claim never allocates
+
+  var copied: Budget = 0
   while copied < budget and @next_to_clear(spans) is some(index) {
-    copied += @step(spans[index], budget - copied).copied
+    invariant @layout == before.layout and @harms_nobody(before) and @has_same_spans(before)
+    invariant @has_same_pages(before) and @available() == before.available()
+    invariant copied <= budget and Memory.copy_page.calls.size == copied
+    invariant every handle: Handle {
+      @place(handle) == before.place(handle) or any span in spans { before.is_in(span, handle) }
+    }
+
+    invariant has_stepped(before, self, spans, copied)
+    invariant copied == budget or is_between_spans(before, self, spans)
+    decreases budget - copied
+
+    spec earlier = self
+    moved = @step(spans[index], budget - copied).copied
+    proof step_takes_its_turn(before, earlier, self, spans, index, copied, moved)
+    copied += moved
   }
 
   @joint_progress(spans, copied)
@@ -552,9 +607,28 @@ Turn is Ordered
 // step changes no other span's turn, so asking again gives the order that held when `step_all`
 // began.
 fn Region.next_to_clear(self, spans: [Span]) -> Size? {
+  claim every span in spans { @holds(span) }
+  claim match result {
+    some(index) => index < spans.size and is_next(self, spans, spans[index])
+    none => every span in spans { not @has_unpinned(span) }
+  }
+
+  claim if (every span in spans { @holds(span) }) { occupancy.foreign_span never called }
+  claim never panics except [occupancy.foreign_span]
+
   var next: Size? = none, first_turn: Turn? = none
   for index, span in spans {
+    invariant every seen in spans[..index] { @holds(seen) }
+    invariant match next {
+      some(at) => at < index
+        and is_next(self, spans[..index], spans[at])
+        and first_turn is some(first)
+        and is_turn_of(self, spans[at], first)
+      none => first_turn is none and every seen in spans[..index] { not @has_unpinned(seen) }
+    }
+
     closed = @occupancy.span_at(span.start, span.end())
+    proof span_counts_agree(self, span)
     if @occupancy.first_loose_in(closed) is none { continue }
     is_pinned = @occupancy.first_fixed_in(closed) is not none
     turn = Turn { is_pinned, borrowers: closed.borrowers, start: closed.start }
@@ -566,11 +640,30 @@ fn Region.next_to_clear(self, spans: [Span]) -> Size? {
   next
 }
 
-fn Region.joint_progress(self, spans: [Span], copied: Size) -> JointProgress {
+fn Region.joint_progress(self, spans: [Span], copied: Budget) -> JointProgress {
+  claim every span in spans { @holds(span) }
+  claim result.copied == copied and result.remaining == spans.sum(span => @borrowers(span))
+  claim result.ready == spans.count(span => @borrowers(span) == 0)
+  claim @is_true_of_all(spans, result.status)
+  claim (result.status == :under_way) == any span in spans { @has_unpinned(span) }
+  claim if (every span in spans { @holds(span) }) { occupancy.foreign_span never called }
+  claim if are_distinct(spans) { repeated_span never called }
+  claim never panics except [occupancy.foreign_span, repeated_span]
+
   var remaining: Size = 0, ready: Size = 0, is_under_way = false, lowest_pinned: Size? = none
-  for span in spans {
+  for index, span in spans {
+    spec seen = spans[..index]
+
+    invariant every other in seen { @holds(other) }
+    invariant remaining == seen.sum(other => @borrowers(other))
+    invariant ready == seen.count(other => @borrowers(other) == 0)
+    invariant is_under_way == any other in seen { @has_unpinned(other) }
+    invariant is_lowest_pinned(self, seen, lowest_pinned)
+
     closed = @occupancy.span_at(span.start, span.end())
-    remaining += closed.borrowers
+    proof span_counts_agree(self, span)
+    proof if are_distinct(spans) { borrowers_fit(self, spans[..index + 1]) }
+    remaining = Size.of(remaining + closed.borrowers) else repeated_span()
     if closed.borrowers == 0 { ready += 1 }
     if @occupancy.first_loose_in(closed) is not none { is_under_way = true }
     if @occupancy.first_fixed_in(closed) is some(pinned) {
@@ -578,6 +671,7 @@ fn Region.joint_progress(self, spans: [Span], copied: Size) -> JointProgress {
     }
   }
 
+  proof statuses_are_true(self, spans, lowest_pinned)
   status: Status = if is_under_way {
     :under_way
   } else if lowest_pinned is some(pinned) {
@@ -587,6 +681,11 @@ fn Region.joint_progress(self, spans: [Span], copied: Size) -> JointProgress {
   }
 
   JointProgress { copied, remaining, ready, status }
+}
+
+// The borrowers of one region's spans can't add up to more than its pages.
+fn repeated_span() -> never {
+  panic("a span is listed twice, so one is from another region")
 }
 
 // Returns the span's own bytes, to read or change in place, or none while it still has a borrower.
