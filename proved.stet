@@ -2,7 +2,7 @@
 // so users can't import it.
 import ./core/occupancy
 import ./core/page_table
-import ./video_reserve { Budget, Count, Handle, Layout, Pin, Region, Span }
+import ./video_reserve { Budget, Count, Handle, Layout, Pin, PoolSize, Region, Span }
 
 // `bytes` finds just the pages that the region has, and returns what's at a page's position.
 pub proof fn bytes_are_contents(region: Region, page: Handle) {
@@ -129,7 +129,8 @@ pub type Session { region: Region, pins: List<HeldPin> = [], spans: List<Span> =
 
 type HeldPin { pin: Pin, is_long_term: Bool }
 
-// A pin is named by its index in the session, and a span by its start.
+// A pin is named by its index in the session, and a span by its start. `step_all` takes the
+// session's first few spans, and `put_last` can arrange for those to be any list of them.
 pub type Call =
   | allocate_movable
   | allocate_unmovable
@@ -142,6 +143,9 @@ pub type Call =
   | step(Size, Budget)
   | write_buffer(Size, List<u8>)
   | release(Size)
+  | begin_pool(Count, PoolSize, PoolSize, Count)
+  | step_all(Size, Budget)
+  | put_last(Size)
 
 pub fn Session.new(layout: Layout) -> Session { Session { region: Region.new(layout) } }
 
@@ -194,8 +198,10 @@ pub fn Session.run(edit self, calls: [Call]) {
     video_reserve.one_more_pin,
     video_reserve.foreign_pin,
     occupancy.foreign_span,
+    video_reserve.repeated_span,
   ]
   claim video_reserve.foreign_pin never called and occupancy.foreign_span never called
+  claim video_reserve.repeated_span never called
 
   for done, call in calls {
     // Each claim holds of the calls that have been made so far.
@@ -285,8 +291,10 @@ fn Session.perform(edit self, call: Call) {
     video_reserve.one_more_pin,
     video_reserve.foreign_pin,
     occupancy.foreign_span,
+    video_reserve.repeated_span,
   ]
   claim video_reserve.foreign_pin never called and occupancy.foreign_span never called
+  claim video_reserve.repeated_span never called
 
   match call {
     :allocate_movable => _ = @region.allocate_movable()
@@ -305,6 +313,13 @@ fn Session.perform(edit self, call: Call) {
       write_buffer(edit @region, @spans[index], bytes)
     }
     :release(start) => if @find_span(start) is some(index) { @region.release(@spans.remove(index)) }
+    :begin_pool(pages, fewest, most, alignment) => if fewest <= most {
+      @spans.append(@region.begin_pool(pages, fewest, most, alignment))
+    }
+    :step_all(count, budget) => if count <= @spans.size {
+      _ = @region.step_all(@spans[..count], budget)
+    }
+    :put_last(start) => if @find_span(start) is some(index) { @spans.push(@spans.remove(index)) }
   }
 }
 
