@@ -438,9 +438,6 @@ fn Region.close_all(edit self, starts: [Int], pages: Count) -> List<Span> {
 
   var pool = List<Span>()
   for done, start in starts {
-    invariant @occupancy.layout == @layout
-    invariant @occupancy.loose == before.occupancy.loose
-      and @occupancy.fixed == before.occupancy.fixed
     invariant @occupancy.closed_pages == before.occupancy.closed_pages + done * pages
     invariant pool.size == done
       and every rank, span in pool { span.start == starts[rank] and span.pages == pages }
@@ -448,14 +445,6 @@ fn Region.close_all(edit self, starts: [Int], pages: Count) -> List<Span> {
       @occupancy.is_closed(at)
         == (before.is_closed(at)
           or any rank in 0..done { starts[rank] <= at < starts[rank] + pages })
-    }
-
-    invariant every from: Int {
-      every to: Int {
-        @occupancy.has_span(from, to)
-          == (before.occupancy.has_span(from, to)
-            or (to == from + pages and any rank in 0..done { starts[rank] == from }))
-      }
     }
 
     @occupancy.close(@occupancy.candidate_at(start, pages), pages)
@@ -514,6 +503,7 @@ pub fn Region.step(edit self, span: Span, budget: Budget) -> Progress {
         or (before.place(handle) is some(was) and closed.start <= was < closed.end)
     }
 
+    // The page is in a span, so there's a position that's kept for it.
     prove @occupancy.is_closed(position)
     @move(position, @vacancy())
     copied += 1
@@ -580,11 +570,11 @@ pub fn Region.step_all(edit self, spans: [Span], budget: Budget) -> JointProgres
   while copied < budget and @next_to_clear(spans) is some(index) {
     invariant @layout == before.layout and @harms_nobody(before) and @has_same_spans(before)
     invariant @has_same_pages(before) and @available() == before.available()
-    invariant copied <= budget and Memory.copy_page.calls.size == copied
     invariant every handle: Handle {
       @place(handle) == before.place(handle) or any span in spans { before.is_in(span, handle) }
     }
 
+    // The order has been kept so far, and only the end of the budget leaves a span partly done.
     invariant has_stepped(before, self, spans, copied)
     invariant copied == budget or is_between_spans(before, self, spans)
     decreases budget - copied
@@ -618,7 +608,6 @@ fn Region.next_to_clear(self, spans: [Span]) -> Size? {
 
   var next: Size? = none, first_turn: Turn? = none
   for index, span in spans {
-    invariant every seen in spans[..index] { @holds(seen) }
     invariant match next {
       some(at) => at < index
         and is_next(self, spans[..index], spans[at])

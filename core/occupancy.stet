@@ -2,7 +2,7 @@
 
 part proofs/occupancy
 
-import ./bit_tree { BitTree, count_is_zero, count_splits }
+import ./bit_tree { BitTree, count_splits }
 import ./layout { Layout }
 import ./span_search { Candidate, Cost, Count }
 

@@ -61,14 +61,12 @@ pub fn best_pool(
 
   first = occupancy.layout.reserve_start.round_up(alignment)
   last = occupancy.layout.reserve_end() - pages
-  proof none_starts_before(occupancy, pages, alignment, first)
   if first > last { return [] }
 
   prices = slot_prices(occupancy, pages, alignment, first, (last - first) / alignment + 1)
   stride = pages.ceil_div(alignment)
   count = slot_choice.most_that_fit(prices, stride, most)
   spec row = Row { occupancy, pages, alignment, first, stride, prices }
-  prove row.is_right()
   proof none_is_longer(row)
   if count == 0 { return [] }
 
@@ -102,12 +100,10 @@ fn slot_prices(
   for slot in 0..slots {
     spec next = first + slot * alignment
 
+    // The starts only rise, so no slider has gone past the next one.
     invariant closed.can_reach(occupancy.closed, next, pages)
-    invariant fixed.can_reach(occupancy.fixed, next, pages)
-    invariant loose.can_reach(occupancy.loose, next, pages)
-    invariant prices.size == slots and every at, price in prices {
-      price == if at < slot { span_price(occupancy, pages, first + at * alignment) } else { barred }
-    }
+      and fixed.can_reach(occupancy.fixed, next, pages)
+      and loose.can_reach(occupancy.loose, next, pages)
 
     start = first + slot * alignment
     if closed.count_at(occupancy.closed, start) > 0 { continue }

@@ -118,14 +118,12 @@ pub fn cheapest(prices: [Price], stride: Size, count: PoolSize) -> List<Int> {
 
     spec from = shift
     while (takes[shift] & (u64(1) << rank)) == 0 {
-      invariant from <= shift < shifts
       invariant every passed in from..shift { not is_taken(prices, stride, count, rank, passed) }
       decreases shifts - shift
 
       shift += 1
     }
 
-    proof one_more_follows(prices, stride, count, slots, shift)
     slots.push(rank * stride + shift)
   }
 
@@ -149,17 +147,8 @@ fn best_takes(prices: [Price], stride: Size, count: PoolSize, shifts: Size) -> L
   // For each shift, this has the least price of the ranks that are done, if none is shifted less.
   var totals = List.filled(shifts, i128(0)), takes = List.filled(shifts, u64(0))
   for rank in reverse 0..count {
-    invariant totals.size == shifts and takes.size == shifts
-    invariant every at, total in totals { total == least_price(prices, stride, count, rank, at) }
-    invariant every at, word in takes {
-      every k in 0..count {
-        has_bit(word, k) == (k >= rank and is_taken(prices, stride, count, k, at))
-      }
-    }
-
     var least = i128.max_value()
     for shift in reverse 0..shifts {
-      invariant totals.size == shifts and takes.size == shifts
       invariant least == if shift == shifts { i128.max_value() } else { totals[shift] }
       invariant every at, total in totals {
         total == least_price(prices, stride, count, rank + Int(at < shift), at)

@@ -17,7 +17,6 @@ proof fn span_counts_agree(region: Region, span: Span) {
   span_is_closed(cells, span.start, end)
   counts_agree(region, span.start, end)
   count_is_zero(cells.loose, span.start, end)
-  count_is_zero(cells.fixed, span.start, end)
 }
 
 spec fn is_turn_of(region: Region, span: Span, turn: Turn) -> Bool {
@@ -246,9 +245,7 @@ proof fn no_shares_do_better(before: Region, after: Region, spans: [Span], share
 
   claim before.ready_with(spans, shares) <= spans.count(span => after.borrowers(span) == 0)
 
-  prove every span in spans { 0 <= after.pinned_borrowers(span) <= after.borrowers(span) } by {
-    span_counts_agree(after, span)
-  }
+  prove every span in spans { 0 <= after.pinned_borrowers(span) <= after.borrowers(span) }
 
   match first_waiting(before, after, spans, spans.size) {
     some(first) => {
@@ -257,7 +254,6 @@ proof fn no_shares_do_better(before: Region, after: Region, spans: [Span], share
       prove every i, span in spans {
         gains_nothing(before, after, span, shares[i], worth, i == first)
       } by {
-        prove i == first or span.start != spans[first].start
         prove if before.goes_before(spans[first], span) {
           after.borrowers(span) == before.borrowers(span)
         }
@@ -297,12 +293,6 @@ proof fn span_statuses(region: Region, span: Span) {
 
   span_counts_agree(region, span)
   span_is_closed(region.occupancy, span.start, span.start + span.pages)
-  prove every at in span.start..span.start + span.pages {
-    region.occupancy.loose.contains(at)
-      == (region.table.owner(at) is some(handle)
-        and region.is_in(span, handle)
-        and region.pins(handle) == 0)
-  }
 }
 
 proof fn statuses_are_true(region: Region, spans: [Span], lowest: Size?) {
@@ -328,8 +318,6 @@ proof fn statuses_are_true(region: Region, spans: [Span], lowest: Size?) {
         region.pins(handle) > 0 and lowest is some(at) and at <= (region.place(handle) else 0)
       }
     }
-  } by {
-    span_statuses(region, span)
   }
 }
 
@@ -373,8 +361,5 @@ proof fn borrowers_fit(region: Region, spans: [Span]) {
   covered_fits(region, spans, region.layout.pages)
   prove every span in spans {
     region.borrowers(span) <= max(min(span.start + span.pages, region.layout.pages) - span.start, 0)
-  } by {
-    span_counts_agree(region, span)
-    span_is_closed(region.occupancy, span.start, span.start + span.pages)
   }
 }

@@ -40,7 +40,6 @@ proof fn best_pool_is_preferred(
       other.size < starts.size or region.prefers_pool(starts, other, pages)
     }
   } by {
-    prove pool_search.is_pool(region.occupancy, pages, alignment, other)
     pool_counts_agree(region, starts, pages, alignment)
     pool_counts_agree(region, other, pages, alignment)
   }

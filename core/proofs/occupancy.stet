@@ -84,8 +84,6 @@ pub proof fn span_is_closed(occupancy: Occupancy, start: Int, end: Int) {
 pub proof fn none_is_closed(occupancy: Occupancy, from: Int, to: Int) {
   claim (occupancy.closed.count(from, to) == 0)
     == every at in from..to { not occupancy.is_closed(at) }
-
-  count_is_zero(occupancy.closed, from, to)
 }
 
 proof fn span_is_inserted(

@@ -38,17 +38,6 @@ spec fn Row.stands_for(self, slots: [Int], starts: [Int]) -> Bool {
   slots.size == starts.size and every rank, slot in slots { starts[rank] == @start(slot) }
 }
 
-proof fn none_starts_before(occupancy: Occupancy, pages: Int, alignment: Count, first: Int) {
-  require first % alignment == 0,
-    0 <= occupancy.layout.reserve_start <= first < occupancy.layout.reserve_start + alignment
-
-  claim every other: List<Int> {
-    if other.size > 0 and is_pool(occupancy, pages, alignment, other) {
-      first <= other[0] <= occupancy.layout.reserve_start + occupancy.layout.reserve_pages - pages
-    }
-  }
-}
-
 proof fn slot_has_place(row: Row, slot: Int) {
   require row.is_right()
 
@@ -63,13 +52,6 @@ proof fn place_has_slot(row: Row, start: Int) {
   require row.is_right(), start % row.alignment == 0, row.occupancy.fits(start, row.pages)
 
   claim row.start(row.slot(start)) == start
-}
-
-proof fn distances_agree(row: Row, a: Int, b: Int) {
-  require row.is_right()
-
-  claim (a + row.stride <= b) == (row.start(a) + row.pages <= row.start(b))
-  claim (a <= b) == (row.start(a) <= row.start(b))
 }
 
 proof fn choice_is_pool(row: Row, slots: [Int], starts: [Int]) {
@@ -90,8 +72,6 @@ proof fn choice_is_pool(row: Row, slots: [Int], starts: [Int]) {
     every earlier in 0..rank {
       (slots[earlier] + row.stride <= slot) == (starts[earlier] + row.pages <= starts[rank])
     }
-  } by {
-    distances_agree(row, slots[earlier], slot)
   }
 }
 
@@ -151,11 +131,6 @@ proof fn beats_one_pool(row: Row, slots: [Int], starts: [Int], other_slots: [Int
 
   prices_add_up(row, slots, starts, 0)
   prices_add_up(row, other_slots, other, 0)
-  prove every rank, slot in slots {
-    (slot <= other_slots[rank]) == (starts[rank] <= other[rank])
-  } by {
-    distances_agree(row, slot, other_slots[rank])
-  }
 }
 
 proof fn best_slots_are_best_pool(row: Row, slots: [Int]) {

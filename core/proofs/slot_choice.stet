@@ -74,20 +74,6 @@ spec fn follows_takes(prices: [Price], stride: Int, count: Int, slots: [Int]) ->
   }
 }
 
-proof fn one_more_follows(prices: [Price], stride: Int, count: Int, slots: [Int], shift: Int) {
-  require follows_takes(prices, stride, count, slots)
-  require is_first_taken(
-    prices,
-    stride,
-    count,
-    slots.size,
-    shift_before(stride, slots, slots.size),
-    shift,
-  )
-
-  claim follows_takes(prices, stride, count, slots + [slots.size * stride + shift])
-}
-
 pub proof fn first_fit_is_choice(prices: [Price], stride: Int, from: Int) {
   require stride >= 1, from >= 0
   decreases prices.size - from
@@ -144,10 +130,6 @@ proof fn shift_is_in_range(row: Int, stride: Int, slots: [Int], rank: Int) {
     < row - (slots.size - 1) * stride
 
   slots_are_apart(row, stride, slots, rank, slots.size - 1)
-  if rank > 0 {
-    slots_are_apart(row, stride, slots, 0, rank - 1)
-    slots_are_apart(row, stride, slots, rank - 1, rank)
-  }
 }
 
 proof fn count_fits(prices: [Price], stride: Int, count: Int) {
@@ -176,11 +158,9 @@ proof fn least_is_least(prices: [Price], stride: Int, slots: [Int], rank: Int, f
   }
 
   shift_is_in_range(prices.size, stride, slots, rank)
-  least_price_steps(prices, stride, count, rank, from)
   if from < shift {
     least_is_least(prices, stride, slots, rank, from + 1)
   } else if rank + 1 < count {
-    shift_is_in_range(prices.size, stride, slots, rank + 1)
     least_is_least(prices, stride, slots, rank + 1, shift)
   }
 }
@@ -199,7 +179,6 @@ proof fn passing_costs_nothing(
   claim least_price(prices, stride, count, rank, from)
     == price_at(prices, rank * stride + shift) + least_price(prices, stride, count, rank + 1, shift)
 
-  least_price_steps(prices, stride, count, rank, from)
   if from < shift {
     passing_costs_nothing(prices, stride, count, rank, from + 1, shift)
   }
@@ -233,17 +212,7 @@ proof fn followed_is_lowest(prices: [Price], stride: Int, slots: [Int], other: [
   claim every later in rank..count { slots[later] <= other[later] }
 
   if rank < count {
-    shift_is_in_range(prices.size, stride, other, rank)
     least_is_least(prices, stride, other, rank, from)
-    prove is_first_taken(
-      prices,
-      stride,
-      count,
-      rank,
-      shift_before(stride, slots, rank),
-      slots[rank] - rank * stride,
-    )
-    prove slots[rank] <= other[rank]
     followed_is_lowest(prices, stride, slots, other, rank + 1)
   }
 }
@@ -258,28 +227,6 @@ proof fn is_unbeaten(prices: [Price], stride: Int, slots: [Int], other: [Int]) {
   least_is_least(prices, stride, other, 0, 0)
   if price_from(prices, other, 0) == price_from(prices, slots, 0) {
     followed_is_lowest(prices, stride, slots, other, 0)
-  }
-}
-
-proof fn followed_is_spaced(prices: [Price], stride: Int, slots: [Int], done: Int) {
-  require stride >= 1, follows_takes(prices, stride, slots.size, slots), 0 <= done <= slots.size
-  decreases done
-
-  claim are_spaced(prices.size, stride, slots[..done])
-
-  if done > 0 {
-    followed_is_spaced(prices, stride, slots, done - 1)
-    spec rank = done - 1
-    prove is_first_taken(
-      prices,
-      stride,
-      slots.size,
-      rank,
-      shift_before(stride, slots, rank),
-      slots[rank] - rank * stride,
-    )
-    least_price_steps(prices, stride, slots.size, rank, slots[rank] - rank * stride)
-    prove rank == 0 or slots[rank - 1] + stride <= slots[rank]
   }
 }
 
@@ -308,7 +255,6 @@ proof fn none_is_barred(prices: [Price], stride: Int, slots: [Int]) {
 
   spec first = first_fit(prices, stride, 0)[..slots.size]
   first_fit_is_choice(prices, stride, 0)
-  followed_is_spaced(prices, stride, slots, slots.size)
   is_unbeaten(prices, stride, slots, first)
   barred_outweighs(prices, first, 0)
   barred_outweighs(prices, slots, 0)
