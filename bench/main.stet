@@ -88,6 +88,24 @@ fn time_clearing(edit region: Region) {
   region.release(span)
 }
 
+// Fills the reserve again, and then clears a pool in it.
+fn time_joint_steps(edit region: Region, edit pages: List<Handle>) {
+  while region.available() > 0 { pages.push(region.allocate_movable()) }
+  for page in pages {
+    if region.position(page) is some(at) and at < layout.reserve_pages { region.free(page) }
+  }
+
+  for (size, count) in [(4, 64), (frame_pages, 16)] {
+    pool = region.begin_pool(size, count, count)
+    steps = (size * count).ceil_div(budget)
+    timed("a step over {count} spans of {size} pages", steps, () => {
+      for _ in 0..steps { _ = region.step_all(pool, budget) }
+    })
+
+    for span in take pool { region.release(span) }
+  }
+}
+
 fn main() {
   var region = Region.new(layout), rng = random.new(1), pages = List<Handle>()
   pages.reserve(layout.pages)
@@ -112,4 +130,5 @@ fn main() {
 
   borrowers = pages.filter(page => region.position(page) is some(at) and at >= layout.reserve_start)
   time_pins_beside_spans(edit region, borrowers[..1024], edit rng)
+  time_joint_steps(edit region, edit pages)
 }
