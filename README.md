@@ -175,6 +175,13 @@ writes and on any sequence of calls.
 - **A step moves as many unpinned borrowers as its budget allows,** and no other page. So only a pin
   that was already held when a span was chosen can keep it from clearing. A step's `copied`,
   `remaining` and `status` are true.
+- **A pool is the best that there is.** No placement that has room has more buffers, up to `most`. None
+  with as many has fewer pinned pages, or as few and fewer pages, and none that costs the same has a
+  lower buffer. It's refused just when `fewest` have no place or no room. It moves no page, and
+  closes and takes from `available()` only its buffers.
+- **A step over several spans readies as many as its budget could,** however that was shared out. It
+  takes them in the order given above, stops only when the budget is spent or no borrower in them
+  can move, and moves no other page. Its `copied`, `remaining`, `ready` and `status` are true.
 - **`pin` moves only its own page, and only out of a span.** It leaves `available()` as it was, and is
   refused just for a freed page, or one that's already pinned in a span.
 - **No call copies more than the table above says.** That counts the calls of the two functions in
@@ -184,26 +191,31 @@ writes and on any sequence of calls.
   It then changes nothing. `available()` is 0 just when a movable page would be refused.
 - **A span or a pin has to match the region's records exactly,** or the call panics.
 - **Otherwise every call ends and none panics,** short of 2^63 allocations or 2^56 pins on one page.
-- Only `Region.new` and `begin_clearing` ask the heap for memory.
+- Only `Region.new`, `begin_clearing` and `begin_pool` ask the heap for memory.
 
 The proofs stop at the region's edge. They suppose that each handle, pin and span is used with the
 region that made it. They don't cover running out of heap, so a layout that's too large for the
-machine panics. A negative budget, or a size or an alignment below 1, is checked at run time, and
-panics.
+machine panics. A negative budget, a size or an alignment below 1, or a pool that doesn't have
+1 <= `fewest` <= `most` <= 64, is checked at run time, and panics.
 
 These are only tested:
-- Which free position a page gets, and which page is sent into the reserve to make room.
+- Which free position a page gets, which of a span's borrowers leaves first, and which page is sent
+  into the reserve to make room.
 - Which `Refusal` or `BadLayout` a call fails with, and the n in `:short_of(n)`. For
-  `begin_clearing` and `pin`, these are proved.
+  `begin_clearing`, `begin_pool` and `pin`, these are proved.
 - That the time of one copy doesn't grow with the region. A copy that was made twice would go
   unnoticed.
+- That choosing 16 frames of 4K in a reserve of 512 MiB takes less than 16 ms, which
+  [test/pool_deadline.sh](test/pool_deadline.sh) checks at nine alignments, from 1 up.
 - The default page size, and some of the failures' messages.
-- That the compiler refuses to copy or forge a pin, a span or a region, or to drop a pin or a span.
-  The proof about sequences of calls relies on that, and [test/misuse.sh](test/misuse.sh) checks it.
+- That the compiler refuses to copy or forge a pin, a span or a region, or to drop a pin, a span or a
+  pool. The proof about sequences of calls relies on that, and [test/misuse.sh](test/misuse.sh)
+  checks it.
 - That the examples above run, which [test/readme.sh](test/readme.sh) checks.
 
 The tests also compare random sessions with a plain version of the allocator, watch others for harm
-to any page or buffer, and try spans as long as real frames.
+to any page or buffer, and try spans as long as real frames. On small reserves, they try every other
+placement of a pool, and every other way to spend a budget.
 
 ## Speed
 [bench/main.stet](bench/main.stet) uses a region of 2 GiB with a reserve of 512 MiB. These times are
@@ -214,7 +226,18 @@ from an x86-64 server, so expect a television to be slower.
 | Freeing a page and allocating another | 45 ns, or 320 ns if its records aren't in the cache |
 | Pinning and unpinning a page that isn't in a span, however many are held | 23 ns, or 130 ns |
 | Choosing a span for a 4K frame, and releasing it | 17 µs if it's aligned to 1 MiB, and 45 µs if to a page |
-| A step of 256 pages (1 MiB) | 0.2 ms |
+| Choosing a pool of 16 such frames, and releasing it | 65 µs if it's aligned to 1 MiB, and 1.8 ms if to a page |
+| Choosing 64 buffers of one page, which is the slowest pool | 45 ms |
+| A step of 256 pages (1 MiB), over one span or 16 frames | 0.2 ms |
+| The same, over 64 spans of 4 pages | 0.3 ms |
 
 Choosing a span takes time in proportion to the size of the reserve plus the number of spans that
 are held. The allocator's own records take about 32 bytes for each page.
+
+Choosing a pool takes time in proportion to the number of buffers times the number of aligned starts,
+and less if the buffers nearly fill the reserve. While it runs, it takes up to 40 bytes of heap for
+each aligned start, which for the 16 frames is 3 MB if they're aligned to a page, and 11 KB if to
+1 MiB. It does that work before it refuses for lack of room, too.
+
+`step_all` looks through its list once for each span that it touches, whatever their sizes. That only
+shows with hundreds of tiny spans: emptying 256 of 1,024 one-page spans took 9 ms.
