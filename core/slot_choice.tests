@@ -1,15 +1,17 @@
 import random
 
-// In a picture, each character is a slot: a digit is its price, and x is barred.
+// In a picture, each character is a slot: a digit is its price, and any other is barred.
 fn prices_in(picture: [u8]) -> List<Price> {
-  picture.map(cell => if cell == 'x' { barred } else { Price(cell - '0') })
+  picture.map(cell => if cell.is_digit() { Price(cell - '0') } else { barred })
 }
 
 fn most_in(picture: Str, stride: Size, most: PoolSize) -> Size {
   most_that_fit(prices_in(picture), stride, most)
 }
 
-fn cheapest_in(picture: Str, stride: Size, count: PoolSize) -> Text {
+fn cheapest_in(picture: Str, stride: Size, count: PoolSize) -> Text? {
+  // `cheapest` is only for a count that fits, which its caller is proved to check.
+  if most_in(picture, stride, count) < count { return none }
   cheapest(prices_in(picture), stride, count).map(slot => "{slot}").join(" ")
 }
 
@@ -30,6 +32,7 @@ test cheapest_in {
   "00000", 2, 2  => "0 2"
   "1110x0", 2, 3 => "0 3 5"
   "9x0x9", 3, 2  => "0 4"
+  "", 1, 1       => none
 }
 
 test "each of 64 slots passes over a dear one" {
