@@ -39,7 +39,8 @@ None.
 - A pool is refused with `:no_span` if its fewest buffers have no place, whether or not they have
   room. Otherwise `:short_of` says what the fewest lack.
 - A step over several spans takes those with no pinned page first. Each group goes by fewest
-  borrowers, counting the pinned ones, and then by lowest start. Nothing is remembered between steps.
+  borrowers, counting the pinned ones, and then by lowest start. Nothing is remembered between
+  steps.
 - A step passes over pinned pages, and is blocked only when no others remain.
 - No pin is granted in a span that's held. `pin` first moves an unpinned borrower to where a step
   would have put it, which is never refused and is no part of any step's `copied` or budget.
@@ -49,7 +50,8 @@ None.
 - A page may have any number of pins, but gets no more while it's in a span that's held. An unmovable
   page may be pinned too.
 - A step with a budget of 0 copies nothing, and only reports. A negative budget, or a span's size or
-  alignment below 1, is the caller's mistake, and panics. So is a pool unless 1 <= fewest <= most <= 64.
+  alignment below 1, is the caller's mistake, and panics. So is a pool unless 1 <= fewest <= most <=
+  64.
 - A region has at most 2^32 pages, and neither it nor a page has more than 2^48 bytes. Its reserve
   may lie anywhere in it, and may be empty.
 - A region panics at its 2^63rd allocation, since counting from 1 again could bring a freed handle

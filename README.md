@@ -77,8 +77,8 @@ records, which then can't be dropped until you've emptied them, as in
 `for pin in take pins { region.unpin(pin) }`.
 
 ## A pool of buffers
-A decoder needs many equal buffers. Ask for them together, since spans that are chosen one by one may
-leave useless gaps, and clear them under one budget.
+A decoder needs many equal buffers. Ask for them together, since spans that are chosen one by one
+may leave useless gaps, and clear them under one budget.
 
 ```stet
 import tv/video_reserve { Handle, Layout, Region }
@@ -110,16 +110,17 @@ fn main() {
 }
 ```
 
-- **`begin_pool` gives as many buffers as have both a place and room,** from `fewest` to `most`, which
-  is at most 64. Together they have the fewest pinned pages, and then the fewest pages. The gaps
-  between them stay lent. If `fewest` have no place, it fails with `:no_span`, and otherwise if they
-  have no room, with `:short_of(n)`.
-- **A pool is a list of ordinary spans,** in order of position. You can add other spans to it, or give
-  one back early, as in `region.release(pool.remove(2))`.
-- **`step_all` takes any list of spans that you hold,** and moves all of one's unpinned borrowers before
-  it touches the next. Spans with no pinned page go first, and each group goes by fewest borrowers
-  and then by lowest start. So the first buffer to be ready needn't be the first in the list: ask
-  `buffer` which ones are. The step is blocked only when no unpinned borrower is left in any of them.
+- **`begin_pool` gives as many buffers as have both a place and room,** from `fewest` to `most`,
+  which is at most 64. Together they have the fewest pinned pages, and then the fewest pages. The
+  gaps between them stay lent. If `fewest` have no place, it fails with `:no_span`, and otherwise if
+  they have no room, with `:short_of(n)`.
+- **A pool is a list of ordinary spans,** in order of position. You can add other spans to it, or
+  give one back early, as in `region.release(pool.remove(2))`.
+- **`step_all` takes any list of spans that you hold,** and moves all of one's unpinned borrowers
+  before it touches the next. Spans with no pinned page go first, and each group goes by fewest
+  borrowers and then by lowest start. So the first buffer to be ready needn't be the first in the
+  list: ask `buffer` which ones are. The step is blocked only when no unpinned borrower is left in
+  any of them.
 
 ## The calls
 Positions, sizes, alignments and budgets are all in pages, and positions count from the start of the
@@ -175,10 +176,10 @@ writes and on any sequence of calls.
 - **A step moves as many unpinned borrowers as its budget allows,** and no other page. So only a pin
   that was already held when a span was chosen can keep it from clearing. A step's `copied`,
   `remaining` and `status` are true.
-- **A pool is the best that there is.** No placement that has room has more buffers, up to `most`. None
-  with as many has fewer pinned pages, or as few and fewer pages, and none that costs the same has a
-  lower buffer. It's refused just when `fewest` have no place or no room. It moves no page, and
-  closes and takes from `available()` only its buffers.
+- **A pool is the best that there is.** No placement that has room has more buffers, up to `most`.
+  None with as many has fewer pinned pages, or as few and fewer pages, and none that costs the same
+  has a lower buffer. It's refused just when `fewest` have no place or no room. It moves no page,
+  and closes and takes from `available()` only its buffers.
 - **A step over several spans readies as many as its budget could,** however that was shared out. It
   takes them in the order given above, stops only when the budget is spent or no borrower in them
   can move, and moves no other page. Its `copied`, `remaining`, `ready` and `status` are true.
@@ -208,8 +209,8 @@ These are only tested:
 - That choosing 16 frames of 4K in a reserve of 512 MiB takes less than 16 ms, which
   [test/pool_deadline.sh](test/pool_deadline.sh) checks at nine alignments, from 1 up.
 - The default page size, and some of the failures' messages.
-- That the compiler refuses to copy or forge a pin, a span or a region, or to drop a pin, a span or a
-  pool. The proof about sequences of calls relies on that, and [test/misuse.sh](test/misuse.sh)
+- That the compiler refuses to copy or forge a pin, a span or a region, or to drop a pin, a span or
+  a pool. The proof about sequences of calls relies on that, and [test/misuse.sh](test/misuse.sh)
   checks it.
 - That the examples above run, which [test/readme.sh](test/readme.sh) checks.
 
@@ -234,10 +235,10 @@ from an x86-64 server, so expect a television to be slower.
 Choosing a span takes time in proportion to the size of the reserve plus the number of spans that
 are held. The allocator's own records take about 32 bytes for each page.
 
-Choosing a pool takes time in proportion to the number of buffers times the number of aligned starts,
-and less if the buffers nearly fill the reserve. While it runs, it takes up to 40 bytes of heap for
-each aligned start, which for the 16 frames is 3 MB if they're aligned to a page, and 11 KB if to
-1 MiB. It does that work before it refuses for lack of room, too.
+Choosing a pool takes time in proportion to the number of buffers times the number of aligned
+starts, and less if the buffers nearly fill the reserve. While it runs, it takes up to 40 bytes of
+heap for each aligned start, which for the 16 frames is 3 MB if they're aligned to a page, and 11 KB
+if to 1 MiB. It does that work before it refuses for lack of room, too.
 
-`step_all` looks through its list once for each span that it touches, whatever their sizes. That only
-shows with hundreds of tiny spans: emptying 256 of 1,024 one-page spans took 9 ms.
+`step_all` looks through its list once for each span that it touches, whatever their sizes. That
+only shows with hundreds of tiny spans: emptying 256 of 1,024 one-page spans took 9 ms.
