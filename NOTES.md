@@ -18,12 +18,19 @@ None.
    would have served it better. Each buffer is a span, under all of these rules.
 10. A step over several spans never copies more than its one budget, and no other way to spend that
     would leave more of them ready.
+11. Once a protected buffer is released, nothing that was drawn on it can be read there through any
+    page or buffer.
 
 ## Other rules
 - Handles, pins and spans belong to the region that made them. Using one with another is the caller's
   mistake, which is only noticed for a pin or a span that matches none of that region's own.
 - Alignment counts from the start of the region, and promises nothing about an address.
-- A move doesn't wipe the position that it leaves.
+- A move doesn't wipe the position that it leaves. Only the release of a protected span wipes.
+- A protected span that's released before it's clear gives back only the positions that have no
+  borrower, and just those are wiped. Its borrowers keep their bytes (rule 2), and their positions
+  aren't wiped when they later leave. Nothing can have been drawn there, since it had no buffer.
+- The region remembers which spans are protected, so a mix-up with another region's span can't skip
+  a wipe.
 - `begin_clearing` chooses each span on its own, so the first may leave no place for a second.
   `begin_pool` chooses its buffers together, and never moves a span that's already held.
 - Cheapest means the fewest pinned pages, and then the fewest copies. So a full span with no pins is
