@@ -320,8 +320,13 @@ fn foreign_pin() -> never { panic("the pin is from another region") }
 
 // Chooses a span of the reserve whose start is a multiple of `alignment`, and closes it to new
 // borrowers. It has the fewest pinned pages, and of those, the fewest pages to copy. Nothing is
-// copied yet, but room is kept for all of its borrowers.
-pub fn Region.begin_clearing(edit self, pages: Count, alignment: Count = 1) -> Span fails Refusal {
+// copied yet, but room is kept for all of its borrowers. If it's protected, `release` wipes it.
+pub fn Region.begin_clearing(
+  edit self,
+  pages: Count,
+  alignment: Count = 1,
+  is_protected: Bool = false,
+) -> Span fails Refusal {
   spec before = old self
   spec is_possible = any start in 0..before.layout.pages {
     before.has_place_for(start, pages, alignment)
@@ -361,7 +366,7 @@ pub fn Region.begin_clearing(edit self, pages: Count, alignment: Count = 1) -> S
 
   chosen = @occupancy.cheapest_span(pages, alignment) else fail :no_span
   @check_room(pages)
-  @occupancy.close(chosen, pages)
+  @occupancy.close(chosen, pages, is_protected)
   Span { start: chosen.start, pages }
 }
 
@@ -447,7 +452,7 @@ fn Region.close_all(edit self, starts: [Int], pages: Count) -> List<Span> {
           or any rank in 0..done { starts[rank] <= at < starts[rank] + pages })
     }
 
-    @occupancy.close(@occupancy.candidate_at(start, pages), pages)
+    @occupancy.close(@occupancy.candidate_at(start, pages), pages, is_protected: false)
     pool.push(Span { start, pages })
   }
 
@@ -686,6 +691,7 @@ pub fn Region.buffer(self, span: Span) -> edit [u8]? {
 }
 
 // Lends a span out again, whether playback has ended or was called off before the span was clear.
+// If it's protected, all that it gives back is zeros. Any borrowers still in it keep their bytes.
 pub fn Region.release(edit self, take span: Span) {
   claim (old self).has_closed(self, span) and @available() == (old self).available() + span.pages
   claim if (old self).holds(span) { occupancy.foreign_span never called }
@@ -694,7 +700,11 @@ pub fn Region.release(edit self, take span: Span) {
   claim never allocates
 
   Span { start, pages } = take span
-  @occupancy.reopen(start, start + pages)
+  closed = @occupancy.reopen(start, start + pages)
+  if not closed.is_protected { return }
+  for position in closed.start..closed.end {
+    if @occupancy.is_free(position) { @memory.wipe_page(position) }
+  }
 }
 
 fn Region.check_room(self, pages: Size) fails Refusal {

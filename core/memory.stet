@@ -46,6 +46,15 @@ pub fn Memory.copy_page(edit self, from: Size, to: Size) {
   @bytes.copy_items(from * @page_size, to * @page_size, @page_size)
 }
 
+pub fn Memory.wipe_page(edit self, position: Size) {
+  proved require position < @pages
+
+  claim never panics
+
+  start = position * @page_size
+  @bytes[start..start + @page_size].fill(0)
+}
+
 // Makes two pages change places, which needs no third one.
 pub fn Memory.swap_pages(edit self, a: Size, b: Size) {
   proved require a < @pages and b < @pages and a != b

@@ -7,7 +7,7 @@ import ./layout { Layout }
 import ./span_search { Candidate, Cost, Count }
 
 // A span that's being cleared, or is in use. `borrowers` counts the pages that are still in it.
-pub data ClosedSpan { start: Size, end: Size, borrowers: Size }
+pub data ClosedSpan { start: Size, end: Size, borrowers: Size, is_protected: Bool }
 
 // A position is just one of free, loose and fixed, but an empty one in a closed span is none of
 // them. Pages only ever go to free positions, which is what keeps new borrowers out of those spans.
@@ -262,7 +262,7 @@ pub fn Occupancy.candidate_at(self, start: Size, pages: Size) -> Candidate {
 }
 
 // Closes a span that cheapest_span or candidate_at has just returned.
-pub fn Occupancy.close(edit self, chosen: Candidate, pages: Count) {
+pub fn Occupancy.close(edit self, chosen: Candidate, pages: Count, is_protected: Bool) {
   proved require @fits(chosen.start, pages) and chosen.is_counted(@fixed, @loose, pages)
   proved require @spare() >= pages
 
@@ -283,7 +283,8 @@ pub fn Occupancy.close(edit self, chosen: Candidate, pages: Count) {
   claim never panics
 
   start = chosen.start
-  span = ClosedSpan { start, end: start + pages, borrowers: chosen.cost.fixed + chosen.cost.loose }
+  borrowers = chosen.cost.fixed + chosen.cost.loose
+  span = ClosedSpan { start, end: start + pages, borrowers, is_protected }
   index = @spans.partition_point(other => other.start < start)
   @spans.insert(index, span)
   proof span_is_inserted(old @spans, @spans, index, span, @layout)
@@ -292,8 +293,8 @@ pub fn Occupancy.close(edit self, chosen: Candidate, pages: Count) {
   @free.set_range(span.start, span.end, _ => 0)
 }
 
-// Lends a closed span again. Any borrowers that it still has stay where they are.
-pub fn Occupancy.reopen(edit self, from: Size, to: Int) {
+// Lends a closed span again, and returns it. Any borrowers that it still has stay where they are.
+pub fn Occupancy.reopen(edit self, from: Size, to: Int) -> ClosedSpan {
   claim (old self).has_span(from, to) and @closed_pages == old @closed_pages - (to - from)
   claim every at: Int {
     @is_closed(at) == ((old self).is_closed(at) and not from <= at < to)
@@ -314,6 +315,7 @@ pub fn Occupancy.reopen(edit self, from: Size, to: Int) {
   @closed_pages -= span.end - span.start
   @closed.set_range(span.start, span.end, _ => 0)
   @free.set_range(span.start, span.end, at => ~(@loose.bits_from(at) | @fixed.bits_from(at)))
+  span
 }
 
 pub fn Occupancy.span_at(self, start: Size, end: Int) -> ClosedSpan {

@@ -4,7 +4,7 @@ import runtime
 import sim
 import tasks
 import video_reserve { Span }
-import ./helpers { small_region }
+import ./helpers { granted, read_page, small_region }
 
 // Returns the message of the panic that the calls end in. Each test has a panic of its own for a
 // mix-up that isn't noticed, since giving back what it holds could then cause the expected one.
@@ -50,4 +50,15 @@ test "another region's pin doesn't end the pin of a page at another position" {
   })
 
   expect message == "the pin is from another region"
+}
+
+test "a mix-up that isn't noticed still wipes a protected buffer" {
+  var region = small_region(0, 1), other = small_region(0, 1)
+  own = region.begin_clearing(1, is_protected: true)
+  foreign = granted(() => other.begin_clearing(1))
+  if edit region.buffer(own) is some(frame) { frame.fill(7) }
+  region.release(foreign)
+  other.release(own)
+  page = region.allocate_movable()
+  expect read_page(region, page) == [0, 0, 0, 0]
 }

@@ -48,8 +48,13 @@ pub fn ask_for_long_term_pin(edit region: Region, page: Handle) {
   region.unpin(pin)
 }
 
-pub fn ask_for_span(edit region: Region, pages: Int, alignment: Int = 1) {
-  span = region.begin_clearing(pages, alignment)
+pub fn ask_for_span(
+  edit region: Region,
+  pages: Int,
+  alignment: Int = 1,
+  is_protected: Bool = false,
+) {
+  span = region.begin_clearing(pages, alignment, is_protected)
   region.release(span)
 }
 

@@ -1,0 +1,143 @@
+import video_reserve { Handle, JointProgress, Layout, Region, Span }
+import ./helpers {
+  ask_for_span, fill, granted, label, lent_region, position_of, read_page, small_region, write,
+}
+
+// Returns a region of 12 pages whose reserve is positions 4 to 11. All are free, and hold 9s.
+fn used_region() -> Region {
+  var region = small_region(4, 8)
+  for page in fill(edit region) {
+    write(edit region, page, run(4, 9))
+    region.free(page)
+  }
+
+  region
+}
+
+fn run(count: Size, byte: u8) -> List<u8> { List.filled(count, byte) }
+
+fn draw(edit region: Region, span: Span, byte: u8) {
+  edit buffer = region.buffer(span) else panic("the span is clear")
+  buffer.fill(byte)
+}
+
+fn read_buffer(region: Region, span: Span) -> [u8] {
+  region.buffer(span) else panic("the span is clear")
+}
+
+// Allocates every page that's available, and returns their bytes in order of position.
+fn read_new_pages(edit region: Region) -> List<u8> {
+  var pages = List<Handle>()
+  while region.available() > 0 { pages.push(granted(() => region.allocate_movable())) }
+  pages.sort_by(page => position_of(region, page))
+  pages.flat_map(page => copy read_page(region, page))
+}
+
+// Takes an unprotected span for long enough to read it.
+fn read_new_span(edit region: Region, pages: Int) -> List<u8> {
+  span = granted(() => region.begin_clearing(pages))
+  bytes = copy read_buffer(region, span)
+  region.release(span)
+  bytes
+}
+
+test "the next pages find zeros where a protected buffer was" {
+  var region = used_region()
+  span = region.begin_clearing(4, is_protected: true)
+  expect span.start == 4
+  draw(edit region, span, 7)
+  region.release(span)
+  expect read_new_pages(edit region) == run(16, 9) + run(16, 0) + run(16, 9)
+}
+
+test "a span isn't wiped unless it was asked for as protected" {
+  var region = used_region()
+  span = region.begin_clearing(4)
+  expect span.start == 4
+  draw(edit region, span, 7)
+  region.release(span)
+  expect read_new_pages(edit region) == run(16, 9) + run(16, 7) + run(16, 9)
+}
+
+test "asking and stepping wipe nothing, and a release wipes even if nothing was drawn" {
+  var region = used_region()
+  span = region.begin_clearing(3, alignment: 3, is_protected: true)
+  expect span.start == 6
+  expect region.step(span, 1).status == :cleared
+  expect read_buffer(region, span) == run(12, 9)
+  region.release(span)
+  expect read_new_span(edit region, 8) == run(8, 9) + run(12, 0) + run(12, 9)
+}
+
+test "protection ends with the release" {
+  var region = used_region()
+  first = region.begin_clearing(4, is_protected: true)
+  region.release(first)
+  second = region.begin_clearing(4)
+  expect second.start == 4
+  draw(edit region, second, 7)
+  region.release(second)
+  expect read_new_span(edit region, 8) == run(16, 7) + run(16, 9)
+}
+
+test "a protected span and an unprotected one are cleared together, and only one is wiped" {
+  var region = small_region(4, 8)
+  pages = fill(edit region)
+  for position, page in pages { write(edit region, page, run(4, u8(position + 1))) }
+  for page in pages[..4] { region.free(page) }
+
+  var spans: List<Span> = [region.begin_clearing(2, is_protected: true)]
+  spans.push(granted(() => region.begin_clearing(2)))
+  expect spans[0].start == 4 and spans[1].start == 6
+  expect region.step_all(spans, 4)
+    == JointProgress { copied: 4, remaining: 0, ready: 2, status: :cleared }
+  draw(edit region, spans[0], 77)
+  draw(edit region, spans[1], 88)
+  for span in take spans { region.release(span) }
+
+  for position in 4..12 {
+    expect read_page(region, pages[position]) == run(4, u8(position + 1))
+  }
+
+  expect region.available() == 4
+  for (position, byte) in [(7, 88), (6, 88), (5, 0), (4, 0)] {
+    page = region.allocate_movable()
+    expect position_of(region, page) == position and read_page(region, page) == run(4, u8(byte))
+  }
+}
+
+test "a protected span that's called off is wiped around the borrowers that never left" {
+  var (region, pages) = lent_region(4, "oo.o.")
+  pin = region.pin(pages[4])
+  span = granted(() => region.begin_clearing(5, is_protected: true))
+
+  // The page at 5 moves to 0, which leaves a pinned borrower at 4 and an unpinned one at 7.
+  expect region.step(span, 1).remaining == 2
+  region.release(span)
+  region.unpin(pin)
+  for position in [4, 5, 7] { expect read_page(region, pages[position]) == label(position) }
+  expect read_new_pages(edit region) == label(1) + label(2) + label(3) + run(12, 0)
+}
+
+test "a protected span that's refused wipes nothing" {
+  var region = used_region()
+  expect ask_for_span(edit region, 9, is_protected: true) fails :no_span
+  expect region.available() == 12
+  expect read_new_pages(edit region) == run(48, 9)
+}
+
+test "all of a 4K frame is wiped, and nothing after it" {
+  var region = Region.new(Layout { pages: 8192, reserve_start: 0, reserve_pages: 8192 })
+  whole = region.begin_clearing(8192)
+  draw(edit region, whole, 9)
+  region.release(whole)
+
+  frame = region.begin_clearing(6075, is_protected: true)
+  expect frame.start == 0
+  draw(edit region, frame, 255)
+  region.release(frame)
+
+  bytes = read_new_span(edit region, 8192)
+  expect bytes.size == 8192 * 4096
+  expect bytes[..24_883_200].all(byte => byte == 0) and bytes[24_883_200..].all(byte => byte == 9)
+}
