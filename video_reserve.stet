@@ -379,6 +379,7 @@ pub fn Region.begin_pool(
   fewest: PoolSize,
   most: PoolSize,
   alignment: Count = 1,
+  is_protected: Bool = false,
 ) -> List<Span> fails Refusal {
   require fewest <= most
 
@@ -428,10 +429,10 @@ pub fn Region.begin_pool(
   if starts.size < fewest { fail :no_span }
   proof fewest_have_a_place(before, starts, pages, alignment, fewest)
   @check_room(fewest * pages)
-  @close_all(starts, pages)
+  @close_all(starts, pages, is_protected)
 }
 
-fn Region.close_all(edit self, starts: [Int], pages: Count) -> List<Span> {
+fn Region.close_all(edit self, starts: [Int], pages: Count, is_protected: Bool) -> List<Span> {
   proved require @has_place_for_pool(starts, pages, 1) and starts.size * pages <= @available()
 
   spec before = old self
@@ -452,7 +453,7 @@ fn Region.close_all(edit self, starts: [Int], pages: Count) -> List<Span> {
           or any rank in 0..done { starts[rank] <= at < starts[rank] + pages })
     }
 
-    @occupancy.close(@occupancy.candidate_at(start, pages), pages, is_protected: false)
+    @occupancy.close(@occupancy.candidate_at(start, pages), pages, is_protected)
     pool.push(Span { start, pages })
   }
 

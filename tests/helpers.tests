@@ -58,8 +58,15 @@ pub fn ask_for_span(
   region.release(span)
 }
 
-pub fn ask_for_pool(edit region: Region, pages: Int, fewest: Int, most: Int, alignment: Int = 1) {
-  pool = region.begin_pool(pages, fewest, most, alignment)
+pub fn ask_for_pool(
+  edit region: Region,
+  pages: Int,
+  fewest: Int,
+  most: Int,
+  alignment: Int = 1,
+  is_protected: Bool = false,
+) {
+  pool = region.begin_pool(pages, fewest, most, alignment, is_protected)
   release_all(edit region, pool)
 }
 

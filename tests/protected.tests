@@ -1,6 +1,7 @@
 import video_reserve { Handle, JointProgress, Layout, Region, Span }
 import ./helpers {
-  ask_for_span, fill, granted, label, lent_region, position_of, read_page, small_region, write,
+  ask_for_pool, ask_for_span, fill, granted, label, lent_region, position_of, read_page,
+  release_all, small_region, starts, write,
 }
 
 // Returns a region of 12 pages whose reserve is positions 4 to 11. All are free, and hold 9s.
@@ -119,9 +120,35 @@ test "a protected span that's called off is wiped around the borrowers that neve
   expect read_new_pages(edit region) == label(1) + label(2) + label(3) + run(12, 0)
 }
 
-test "a protected span that's refused wipes nothing" {
+test "each buffer of a protected pool is wiped at its own release, and the gaps never are" {
+  var region = used_region()
+  var pool = region.begin_pool(3, fewest: 2, most: 2, alignment: 4, is_protected: true)
+  expect starts(pool) == [4, 8]
+  draw(edit region, pool[0], 1)
+  draw(edit region, pool[1], 2)
+  region.release(pool.remove(0))
+  expect read_buffer(region, pool[0]) == run(12, 2)
+
+  span = granted(() => region.begin_clearing(4))
+  expect span.start == 4 and read_buffer(region, span) == run(12, 0) + run(4, 9)
+  draw(edit region, span, 5)
+  region.release(span)
+  release_all(edit region, pool)
+  expect read_new_span(edit region, 8) == run(16, 5) + run(12, 0) + run(4, 9)
+}
+
+test "a pool isn't wiped unless it was asked for as protected" {
+  var region = used_region()
+  pool = region.begin_pool(4, fewest: 2, most: 2)
+  for span in pool { draw(edit region, span, 7) }
+  release_all(edit region, pool)
+  expect read_new_span(edit region, 8) == run(32, 7)
+}
+
+test "a protected span or pool that's refused wipes nothing" {
   var region = used_region()
   expect ask_for_span(edit region, 9, is_protected: true) fails :no_span
+  expect ask_for_pool(edit region, 3, 3, 3, is_protected: true) fails :no_span
   expect region.available() == 12
   expect read_new_pages(edit region) == run(48, 9)
 }
