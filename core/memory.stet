@@ -46,13 +46,23 @@ pub fn Memory.copy_page(edit self, from: Size, to: Size) {
   @bytes.copy_items(from * @page_size, to * @page_size, @page_size)
 }
 
+// Leaves a page all zeros. It doesn't write to one that already is, since the system may not have
+// given that any memory yet, and doing so for a whole frame can take longer than a picture.
 pub fn Memory.wipe_page(edit self, position: Size) {
   proved require position < @pages
 
   claim never panics
 
   start = position * @page_size
-  @bytes[start..start + @page_size].fill(0)
+  edit page = @bytes[start..start + @page_size]
+  if not is_all_zeros(page) { page.fill(0) }
+}
+
+// This has no early exit, so that it's compiled to vector instructions.
+fn is_all_zeros(bytes: [u8]) -> Bool {
+  var bits = u8(0)
+  for byte in bytes { bits |= byte }
+  bits == 0
 }
 
 // Makes two pages change places, which needs no third one.

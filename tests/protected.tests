@@ -153,6 +153,17 @@ test "a protected span or pool that's refused wipes nothing" {
   expect read_new_pages(edit region) == run(48, 9)
 }
 
+test "a single bit is wiped, wherever it is in a page" {
+  page_size = each(1, 67, 4096)
+  var region = Region.new(Layout { page_size, pages: 1, reserve_start: 0, reserve_pages: 1 })
+  for at in 0..page_size {
+    span = region.begin_clearing(1, is_protected: true)
+    if edit region.buffer(span) is some(frame) { frame[at] = u8(1 << (at % 8)) }
+    region.release(span)
+    expect read_new_span(edit region, 1) == run(page_size, 0)
+  }
+}
+
 test "all of a 4K frame is wiped, and nothing after it" {
   var region = Region.new(Layout { pages: 8192, reserve_start: 0, reserve_pages: 8192 })
   whole = region.begin_clearing(8192)

@@ -1,0 +1,11 @@
+#!/bin/sh
+# Checks that an optimized build wipes and releases a 4K frame within one picture's time. This runs
+# in the package's folder.
+set -eu
+
+mkdir -p tmp
+program=tmp/wipe_deadline
+trap 'rm -f "$program"' EXIT
+
+stet build bench/wipe_deadline.stet -o "$program"
+"$program"
