@@ -1,13 +1,14 @@
 // Compares a region with a plain version, which keeps no counts or indexes and searches every time.
-import random
+import random { Rng }
 import video_reserve { Layout, Refusal, Region }
 import ./session { Action, Outcome, Report, Request, Session, opening, random_layout }
 
-data Range { start: Int, end: Int }
+data Range { start: Int, end: Int, is_protected: Bool = false }
 
 data Model {
   layout: Layout,
   cells: List<Int?>,  // This has the number of the page at each position.
+  shades: List<u8>,   // Every byte at a position has this value, whether or not a page is there.
   allocated: Int = 0,
   unmovable: List<Int> = [],
   pinned: List<Int> = [],  // This has a page's number for each pin.
@@ -56,7 +57,20 @@ fn Model.ordinary_position(self) -> Int {
 }
 
 fn Model.move_away(edit self, at: Int) {
-  if @cells[at] is not none and @vacancy() is some(to) { @cells.swap(at, to) }
+  if @cells[at] is not none and @vacancy() is some(to) { @move(at, to) }
+}
+
+// A page leaves its bytes behind, unless it changes places with another.
+fn Model.move(edit self, from: Int, to: Int) {
+  if @cells[to] is none { @shades[to] = @shades[from] } else { @shades.swap(from, to) }
+  @cells.swap(from, to)
+}
+
+fn Model.release(edit self, index: Int) {
+  span = @spans.remove(index)
+  for at in span.start..span.end {
+    if span.is_protected and @cells[at] is none { @shades[at] = 0 }
+  }
 }
 
 fn Model.add_page(edit self, at: Int) {
@@ -71,14 +85,14 @@ fn Model.places(self, pages: Int, alignment: Int) -> List<Int> {
   })
 }
 
-fn Model.begin_clearing(edit self, pages: Int, alignment: Int) -> Int {
+fn Model.begin_clearing(edit self, pages: Int, alignment: Int, is_protected: Bool) -> Int {
   start = @places(pages, alignment).min_by(start => {
     inside = @pages_in(Range { start, end: start + pages })
     (inside.count(page => @pinned.has(page)), inside.size, start)
   }) else fail Refusal.no_span
 
   @need(pages)
-  @spans.push(Range { start, end: start + pages })
+  @spans.push(Range { start, end: start + pages, is_protected })
   start
 }
 
@@ -112,7 +126,10 @@ fn Model.begin_pool(edit self, request: Request) -> List<Int> {
     if count * request.pages <= @available() and pools.min() is some(best) { chosen = best.starts }
   }
 
-  for start in chosen { @spans.push(Range { start, end: start + request.pages }) }
+  for start in chosen {
+    @spans.push(Range { start, end: start + request.pages, is_protected: request.is_protected })
+  }
+
   chosen
 }
 
@@ -178,15 +195,16 @@ fn Model.perform(edit self, action: Action) -> Outcome {
         if @pinned.has(page) { fail Refusal.pinned }
         to = @ordinary_position()
         @move_away(to)
-        @cells.swap(@position(page), to)
+        @move(@position(page), to)
       }
 
       return @perform(:pin(page))
     }
     :unpin(index) => _ = @pinned.remove(index)
-    :begin_clearing(pages, alignment) => return :placed(@begin_clearing(pages, alignment))
+    :begin_clearing(pages, alignment, is_protected) =>
+      return :placed(@begin_clearing(pages, alignment, is_protected))
     :step(index, budget) => return :stepped(@step(@spans[index], budget))
-    :release(index) => _ = @spans.remove(index)
+    :release(index) => @release(index)
     :begin_pool(request) => return :pooled(@begin_pool(request))
     :step_all(indexes, budget) =>
       return :stepped(@step_all(indexes.map(index => @spans[index]), budget))
@@ -195,7 +213,7 @@ fn Model.perform(edit self, action: Action) -> Outcome {
   :done
 }
 
-fn compare(edit session: Session, edit model: Model, action: Action) {
+fn compare(edit session: Session, edit model: Model, edit rng: Rng, action: Action) {
   expected = model.perform(action) catch refusal { :refused(refusal) }
   expect session.perform(action) == expected
   expect session.region.available() == model.available()
@@ -206,16 +224,44 @@ fn compare(edit session: Session, edit model: Model, action: Action) {
   }
 
   expect session.positions() == positions
+  compare_and_draw(edit session, edit model, edit rng)
 }
 
-test "every answer and every position is the plain version's" (seed: u32) {
+// Checks the bytes of every page and buffer, including those that it was given, and then draws on
+// some of them. Nobody draws zeros.
+fn compare_and_draw(edit session: Session, edit model: Model, edit rng: Rng) {
+  for at, cell in model.cells {
+    page = cell else continue
+    edit bytes = session.region.bytes(session.handles[page]) else panic("the page is there")
+    expect bytes.all(byte => byte == model.shades[at])
+    if rng.below(2) == 0 { continue }
+    model.shades[at] = u8(rng.between(1, 255))
+    bytes.fill(model.shades[at])
+  }
+
+  for span in session.spans {
+    edit bytes = session.region.buffer(span) else continue
+    edit shades = model.shades[span.start..span.start + span.pages]
+    expect bytes == shades.flat_map(shade => List.filled(model.layout.page_size, shade))
+    if rng.below(4) > 0 { continue }
+    shades.fill(u8(rng.between(1, 255)))
+    bytes.fill(shades[0])
+  }
+}
+
+test "every answer, position and byte is the plain version's" (seed: u32) {
   var rng = random.new(seed)
   layout = random_layout(edit rng)
   var session = Session { region: Region.new(layout) }
-  var model = Model { layout, cells: List<Int?>.filled(layout.pages, none) }
-  for action in opening(layout) { compare(edit session, edit model, action) }
+  var model = Model {
+    layout,
+    cells: List<Int?>.filled(layout.pages, none),
+    shades: List.filled(layout.pages, u8(0)),
+  }
+
+  for action in opening(layout) { compare(edit session, edit model, edit rng, action) }
   for _ in 0..200 {
-    compare(edit session, edit model, session.random_action(edit rng))
+    compare(edit session, edit model, edit rng, session.random_action(edit rng))
   }
 
   session.finish()

@@ -12,13 +12,13 @@ pub type Action =
   | pin(Int)
   | pin_long_term(Int)
   | unpin(Int)
-  | begin_clearing(Int, Int)  // These are the size and the alignment.
-  | step(Int, Int)            // These are the span and the budget.
+  | begin_clearing(Int, Int, Bool)  // These are the size, the alignment and whether it's protected.
+  | step(Int, Int)                  // These are the span and the budget.
   | release(Int)
   | begin_pool(Request)
   | step_all(List<Int>, Int)  // These are the spans and the budget.
 
-pub data Request { pages: Int, fewest: Int, most: Int, alignment: Int }
+pub data Request { pages: Int, fewest: Int, most: Int, alignment: Int, is_protected: Bool }
 
 pub type Outcome = done | refused(Refusal) | placed(Int) | pooled(List<Int>) | stepped(Report)
 
@@ -55,8 +55,10 @@ pub fn Session.random_action(self, edit rng: Rng) -> Action {
     5..=6 => :pin(@random_page(edit rng))
     7 => :pin_long_term(@random_page(edit rng))
     8..=10 if @pins.size > 0 => :unpin(rng.below(@pins.size))
-    11..=12 =>
-      :begin_clearing(rng.between(1, @region.layout.reserve_pages / 3 + 1), rng.between(1, 4))
+    11..=12 => {
+      pages = rng.between(1, @region.layout.reserve_pages / 3 + 1)
+      :begin_clearing(pages, rng.between(1, 4), rng.below(2) == 0)
+    }
     13..=15 if @spans.size > 0 => :step(rng.below(@spans.size), rng.below(4))
     16 if @spans.size > 0 => :release(rng.below(@spans.size))
     17 => :allocate_unmovable
@@ -74,6 +76,7 @@ fn Session.random_request(self, edit rng: Rng) -> Request {
     fewest,
     most: rng.between(fewest, 6),
     alignment: rng.between(1, 4),
+    is_protected: rng.below(2) == 0,
   }
 }
 
@@ -107,14 +110,14 @@ fn Session.call(edit self, action: Action) -> Outcome {
     :pin(page) => return @keep_pin(@region.pin(@handles[page]))
     :pin_long_term(page) => return @keep_pin(@region.pin_long_term(@handles[page]))
     :unpin(index) => @region.unpin(@pins.remove(index))
-    :begin_clearing(pages, alignment) => {
-      @spans.push(@region.begin_clearing(pages, alignment))
+    :begin_clearing(pages, alignment, is_protected) => {
+      @spans.push(@region.begin_clearing(pages, alignment, is_protected))
       return :placed(@spans[@spans.size - 1].start)
     }
     :step(index, budget) => return :stepped(@step(index, budget))
     :release(index) => @region.release(@spans.remove(index))
-    :begin_pool(Request { pages, fewest, most, alignment }) => {
-      pool = @region.begin_pool(pages, fewest, most, alignment)
+    :begin_pool(Request { pages, fewest, most, alignment, is_protected }) => {
+      pool = @region.begin_pool(pages, fewest, most, alignment, is_protected)
       placed = starts(pool)
       @spans.append(pool)
       return :pooled(placed)
