@@ -122,6 +122,30 @@ fn main() {
   list: ask `buffer` which ones are. The step is blocked only when no unpinned borrower is left in
   any of them.
 
+## Protected video
+If the menus must never see a film's frames, say so when you ask for the span or the pool. `release`
+then wipes each buffer, on whichever path gives it back.
+
+```stet
+import tv/video_reserve { Layout, Region }
+
+fn main() {
+  var region = Region.new(Layout { pages: 512, reserve_start: 0, reserve_pages: 512 })
+  span = region.begin_clearing(512, is_protected: true)  // `begin_pool` takes this too.
+  if edit region.buffer(span) is some(frame) { frame.fill(7) }
+  region.release(span)
+
+  poster = region.allocate_movable()
+  if region.bytes(poster) is some(pixels) { Console.print("the poster starts with {pixels[0]}") }
+}
+```
+
+- **All that a protected span gives back is zeros,** whether or not you drew on it. If it's released
+  before it's clear, the borrowers that are still in it keep their bytes, and the rest is wiped.
+- **Nothing else is wiped.** A protected buffer starts with whatever was there before. Each of a
+  pool's buffers is wiped at its own release, and the gaps between them never are.
+- **Protection ends with the release.** A later span in the same place has to ask again.
+
 ## The calls
 Positions, sizes, alignments and budgets are all in pages, and positions count from the start of the
 region. So does alignment: the region is on the heap, and a buffer's address needn't be a multiple
@@ -136,21 +160,20 @@ even of the page size. A call that's refused fails with a `Refusal`, and changes
 | `pin(handle)` | Holds a page for a short job, first moving it out if it's in a span | 1 if it's in a span, or else 0 |
 | `pin_long_term(handle)` | Moves a page out of the reserve, and then holds it | 2 |
 | `unpin(pin)` | Ends a pin | 0 |
-| `begin_clearing(pages, alignment)` | Chooses a span, and closes it to new borrowers and pins | 0 |
+| `begin_clearing(pages, alignment, is_protected)` | Chooses a span, and closes it to new borrowers and pins | 0 |
 | `step(span, budget)` | Moves borrowers out, and says what remains or which pinned page is in the way | `budget` |
-| `begin_pool(pages, fewest, most, alignment)` | Chooses several equal spans at once, and closes them | 0 |
+| `begin_pool(pages, fewest, most, alignment, is_protected)` | Chooses several equal spans at once, and closes them | 0 |
 | `step_all(spans, budget)` | Steps over several spans, and also says how many are ready | `budget` |
 | `buffer(span)` | Returns the span's bytes, once it's clear | 0 |
-| `release(span)` | Lends the span again, whether or not it was cleared | 0 |
+| `release(span)` | Lends the span again, whether or not it was cleared, and wipes it if it's protected | 0 |
 | `available()` | Says how many more movable pages can be allocated | 0 |
 
 - **If memory is short,** a call fails with `:short_of(n)`. Free any n pages, and ask again.
 - **While a span is held,** `pin` fails with `:pinned` for a page in it that's already pinned. The
   earlier pins stay good. Once they've ended, ask again. A page that's still in the span is then
   moved out, outside any step's budget, so take its position from the new pin.
-- **Memory isn't zeroed** between owners. Wipe a buffer before you release it if it holds protected
-  video. A page that moves leaves a copy behind that its owner can't wipe, so keep secrets in
-  unmovable pages.
+- **Memory isn't zeroed** between owners, except by the release of a protected span. A page that
+  moves leaves a copy behind that its owner can't wipe, so keep secrets in unmovable pages.
 - **A panic gives nothing back.** If the region outlives one, the pins and spans that were lost in it
   are held for good.
 - **Use handles, pins and spans only with the region that made them.** Nothing ties them to it, and
@@ -166,7 +189,13 @@ writes and on any sequence of calls.
 - **Pages keep their contents.** A handle reads the same bytes wherever its page moves, until you
   write to the page or free it. A freed page's handle never reaches another page.
 - **No memory has two owners.** A write to a page or a buffer changes no other page or buffer, and
-  no call changes a buffer. A buffer is withheld just while its span has a borrower.
+  no call changes a buffer that's still held. A buffer is withheld just while its span has a
+  borrower.
+- **A protected buffer is all zeros once it's released,** whatever was drawn on it. A span, or each
+  buffer of a pool, is protected just if you asked, from then until its release. That wipes each of
+  its positions that has no borrower, and changes no other byte. No other call wipes, and asking for
+  a movable page, a span or a pool changes no byte. The other rules here hold for protected spans
+  just as for the rest.
 - **The reserve can be taken back.** An unmovable page is never in it, and nor is a page with a
   long-term pin. A pinned or unmovable page never moves.
 - **A span gets no new borrowers, and no pin is granted in it,** until it's released. All of it is
@@ -208,7 +237,10 @@ These are only tested:
   unnoticed.
 - That choosing 16 frames of 4K in a reserve of 512 MiB takes less than 16 ms, which
   [test/pool_deadline.sh](test/pool_deadline.sh) checks at nine alignments, from 1 up.
-- The default page size, and some of the failures' messages.
+- That wiping and releasing a 4K frame takes less than 16 ms, which
+  [test/wipe_deadline.sh](test/wipe_deadline.sh) checks.
+- That no call copies a protected frame to some other position before it's wiped.
+- The default page size, that protection is off by default, and some of the failures' messages.
 - That the compiler refuses to copy or forge a pin, a span or a region, or to drop a pin, a span or
   a pool. The proof about sequences of calls relies on that, and [test/misuse.sh](test/misuse.sh)
   checks it.
@@ -231,9 +263,13 @@ from an x86-64 server, so expect a television to be slower.
 | Choosing 64 buffers of one page, which is the slowest pool | 45 ms |
 | A step of 256 pages (1 MiB), over one span or 16 frames | 0.2 ms |
 | The same, over 64 spans of 4 pages | 0.3 ms |
+| Wiping and releasing a protected 4K frame, in [bench/wipe_deadline.stet](bench/wipe_deadline.stet) | 3.5 ms, or 7 ms if the system has no huge pages |
 
 Choosing a span takes time in proportion to the size of the reserve plus the number of spans that
 are held. The allocator's own records take about 32 bytes for each page.
+
+Releasing a protected span takes time in proportion to its size, all in that one call. So a pool of
+16 such frames takes longer than a picture, unless you release a few at a time.
 
 Choosing a pool takes time in proportion to the number of buffers times the number of aligned
 starts, and less if the buffers nearly fill the reserve. While it runs, it takes up to 40 bytes of

@@ -84,6 +84,12 @@ pub fn write_buffer(edit region: Region, span: Span, contents: [u8]) {
     region.buffer(span) is some(bytes) and bytes == contents
   }
 
+  // Only a span that's clear is written to, and no byte outside it changes.
+  claim every at: Int {
+    (before.is_clear(span) and span.start <= at < span.start + span.pages)
+      or region.contents(at) == before.contents(at)
+  }
+
   claim every page: Handle { region.has_same_bytes(before, page) }
   claim every other: Span {
     if before.holds(other) and other.start != span.start { region.has_same_buffer(before, other) }
@@ -105,6 +111,27 @@ pub fn write_buffer(edit region: Region, span: Span, contents: [u8]) {
   prove every at: Int {
     span.start <= at < span.start + span.pages or region.contents(at) == before.contents(at)
   }
+}
+
+// Whatever is drawn on a protected span, no trace of it is left anywhere after the release. Every
+// position is either all zeros, or has what it had before the drawing.
+pub fn draw_and_release(edit region: Region, take span: Span, picture: [u8]) {
+  proved require region.holds(span)
+  proved require every at in span.start..span.start + span.pages { region.is_protected(at) }
+
+  spec before = old region
+
+  claim every at: Int {
+    region.is_blank(at) or region.contents(at) == before.contents(at)
+  }
+
+  // If it had a buffer, all of that is zeros, including anything that was drawn on it earlier.
+  claim if before.is_clear(span) {
+    every at in span.start..span.start + span.pages { region.is_blank(at) }
+  }
+
+  write_buffer(edit region, span, picture)
+  region.release(span)
 }
 
 // A region, with every pin and span that it has given out. Since those can't be copied, forged or
@@ -139,11 +166,11 @@ pub type Call =
   | pin(Handle)
   | pin_long_term(Handle)
   | unpin(Size)
-  | begin_clearing(Count, Count)
+  | begin_clearing(Count, Count, Bool)
   | step(Size, Budget)
   | write_buffer(Size, List<u8>)
   | release(Size)
-  | begin_pool(Count, PoolSize, PoolSize, Count)
+  | begin_pool(Count, PoolSize, PoolSize, Count, Bool)
   | step_all(Size, Budget)
   | put_last(Size)
 
@@ -170,7 +197,8 @@ pub fn Session.run(edit self, calls: [Call]) {
     }
   }
 
-  // A span gets no new borrower until it's released, and none of its borrowers gains a pin.
+  // Until it's released, a span gets no new borrower, none of its borrowers gains a pin, and it
+  // stays protected or not, as it was.
   claim every span: Span {
     if before.holds(span) and not calls.has(:release(span.start)) {
       keeps_span(before, @region, span)
@@ -256,11 +284,15 @@ spec fn Call.touches_buffer(self, start: Size) -> Bool {
 }
 
 spec fn keeps_span(before: Region, after: Region, span: Span) -> Bool {
-  after.holds(span) and every page: Handle {
-    if after.is_in(span, page) {
-      before.is_in(span, page) and after.pins(page) <= before.pins(page)
+  after.holds(span)
+    and (every at in span.start..span.start + span.pages {
+      after.is_protected(at) == before.is_protected(at)
+    })
+    and every page: Handle {
+      if after.is_in(span, page) {
+        before.is_in(span, page) and after.pins(page) <= before.pins(page)
+      }
     }
-  }
 }
 
 fn Session.perform(edit self, call: Call) {
@@ -305,7 +337,8 @@ fn Session.perform(edit self, call: Call) {
     :pin_long_term(page) =>
       @pins.push(HeldPin { pin: @region.pin_long_term(page), is_long_term: true })
     :unpin(index) => if index < @pins.size { @region.unpin(@pins.remove(index).pin) }
-    :begin_clearing(pages, alignment) => @spans.push(@region.begin_clearing(pages, alignment))
+    :begin_clearing(pages, alignment, is_protected) =>
+      @spans.push(@region.begin_clearing(pages, alignment, is_protected))
     :step(start, budget) => if @find_span(start) is some(index) {
       _ = @region.step(@spans[index], budget)
     }
@@ -313,8 +346,8 @@ fn Session.perform(edit self, call: Call) {
       write_buffer(edit @region, @spans[index], bytes)
     }
     :release(start) => if @find_span(start) is some(index) { @region.release(@spans.remove(index)) }
-    :begin_pool(pages, fewest, most, alignment) => if fewest <= most {
-      @spans.append(@region.begin_pool(pages, fewest, most, alignment))
+    :begin_pool(pages, fewest, most, alignment, is_protected) => if fewest <= most {
+      @spans.append(@region.begin_pool(pages, fewest, most, alignment, is_protected))
     }
     :step_all(count, budget) => if count <= @spans.size {
       _ = @region.step_all(@spans[..count], budget)

@@ -38,6 +38,12 @@ pub spec fn Region.holds(self, span: Span) -> Bool {
 // Whether a position is in a span that's held.
 pub spec fn Region.is_closed(self, position: Int) -> Bool { @occupancy.is_closed(position) }
 
+// Whether a position is in a span that's held, and that was asked for as protected.
+pub spec fn Region.is_protected(self, position: Int) -> Bool { @occupancy.is_protected(position) }
+
+// Whether all of the bytes at a position are zeros.
+pub spec fn Region.is_blank(self, position: Int) -> Bool { @memory.is_blank(position) }
+
 // Whether some position outside the reserve has no page, or has one that may move.
 pub spec fn Region.can_make_ordinary_room(self) -> Bool {
   any at in 0..@layout.pages {
@@ -204,6 +210,35 @@ pub spec fn Region.has_closed_all(self, other: Region, spans: [Span]) -> Bool {
     }
 }
 
+// Whether these spans are protected or not, as given, and every other position is as it was.
+pub spec fn Region.has_set_protection(
+  self,
+  before: Region,
+  spans: [Span],
+  is_protected: Bool,
+) -> Bool {
+  every at: Int {
+    @is_protected(at)
+      == if (any span in spans { span.start <= at < span.start + span.pages }) {
+        is_protected
+      } else {
+        before.is_protected(at)
+      }
+  }
+}
+
+// Whether the positions from..to that were protected and had no page are now all zeros, and no
+// other byte has changed.
+pub spec fn Region.has_wiped(self, before: Region, from: Int, to: Int) -> Bool {
+  every at: Int {
+    if from <= at < to and before.is_protected(at) and before.table.owner(at) is none {
+      @is_blank(at)
+    } else {
+      @contents(at) == before.contents(at)
+    }
+  }
+}
+
 // What no call may do, whatever else it does.
 pub spec fn Region.harms_nobody(self, before: Region) -> Bool {
   @keeps_contents(before)
@@ -229,13 +264,16 @@ pub spec fn Region.keeps_fixed_pages(self, before: Region) -> Bool {
   }
 }
 
-// No page has arrived in a span, and no byte there has changed.
+// No page has arrived in a span, and no byte there has changed unless it was protected and has now
+// been released.
 pub spec fn Region.keeps_spans_closed(self, before: Region) -> Bool {
   (every handle: Handle {
     if @place(handle) is some(at) and before.is_closed(at) { before.place(handle) == at }
   })
     and every at: Int {
-      if before.is_closed(at) { @contents(at) == before.contents(at) }
+      if before.is_closed(at) and (@is_closed(at) or not before.is_protected(at)) {
+        @contents(at) == before.contents(at)
+      }
     }
 }
 

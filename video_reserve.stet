@@ -117,6 +117,9 @@ pub unique type Region {
   ] { Memory.copy_page never called }
   claim every pub method except [bytes, buffer, pin_long_term] { Memory.swap_pages never called }
 
+  // Only a release wipes.
+  claim every method except [bytes, buffer, release] { Memory.wipe_page never called }
+
 pub fn Region.new(layout: Layout) -> Region fails BadLayout {
   claim fails == not layout.is_valid()
   claim if succeeds {
@@ -155,6 +158,7 @@ pub fn Region.available(self) -> Size {
 pub fn Region.allocate_movable(edit self) -> Handle fails Refusal {
   claim fails == ((old self).available() == 0)
   claim if succeeds { @has_added(old self, result) and not @is_unmovable(result) }
+  claim identical(@memory, old @memory)
   claim never panics except [page_table.next_serial]
   claim never allocates
 
@@ -361,7 +365,18 @@ pub fn Region.begin_clearing(
     @has_closed(before, result) and @available() == before.available() - pages
   }
 
-  claim @has_same_pages(before)
+  claim if succeeds {
+    every at: Int {
+      @is_protected(at)
+        == if result.start <= at < result.start + pages {
+          is_protected
+        } else {
+          before.is_protected(at)
+        }
+    }
+  }
+
+  claim @has_same_pages(before) and identical(@memory, before.memory)
   claim never panics
 
   chosen = @occupancy.cheapest_span(pages, alignment) else fail :no_span
@@ -418,7 +433,9 @@ pub fn Region.begin_pool(
     @has_closed_all(before, result) and @available() == before.available() - result.size * pages
   }
 
+  claim if succeeds { @has_set_protection(before, result, is_protected) }
   claim @has_same_pages(before) and every handle: Handle { @place(handle) == before.place(handle) }
+  claim identical(@memory, before.memory)
   claim terminates
   claim never panics
 
@@ -439,6 +456,7 @@ fn Region.close_all(edit self, starts: [Int], pages: Count, is_protected: Bool) 
 
   claim starts_of(result) == starts and every span in result { span.pages == pages }
   claim @has_closed_all(before, result) and @available() == before.available() - starts.size * pages
+  claim @has_set_protection(before, result, is_protected)
   claim @table == before.table
   claim never panics
 
@@ -451,6 +469,15 @@ fn Region.close_all(edit self, starts: [Int], pages: Count, is_protected: Bool) 
       @occupancy.is_closed(at)
         == (before.is_closed(at)
           or any rank in 0..done { starts[rank] <= at < starts[rank] + pages })
+    }
+
+    invariant every at: Int {
+      @occupancy.is_protected(at)
+        == if (any rank in 0..done { starts[rank] <= at < starts[rank] + pages }) {
+          is_protected
+        } else {
+          before.is_protected(at)
+        }
     }
 
     @occupancy.close(@occupancy.candidate_at(start, pages), pages, is_protected)
@@ -697,6 +724,14 @@ pub fn Region.release(edit self, take span: Span) {
   claim (old self).has_closed(self, span) and @available() == (old self).available() + span.pages
   claim if (old self).holds(span) { occupancy.foreign_span never called }
   claim @has_same_pages(old self)
+
+  // It wipes just what a protected span gives back, and that span's protection ends.
+  claim @has_wiped(old self, span.start, span.start + span.pages)
+  claim every at: Int {
+    @is_protected(at)
+      == ((old self).is_protected(at) and not span.start <= at < span.start + span.pages)
+  }
+
   claim never panics except [occupancy.foreign_span]
   claim never allocates
 
@@ -704,6 +739,15 @@ pub fn Region.release(edit self, take span: Span) {
   closed = @occupancy.reopen(start, start + pages)
   if not closed.is_protected { return }
   for position in closed.start..closed.end {
+    invariant @memory.pages == @layout.pages and @memory.page_size == @layout.page_size
+    invariant every at: Int {
+      if closed.start <= at < position and @occupancy.is_open(at) {
+        @memory.is_blank(at)
+      } else {
+        @memory.page(at) == (old @memory).page(at)
+      }
+    }
+
     if @occupancy.is_free(position) { @memory.wipe_page(position) }
   }
 }

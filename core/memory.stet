@@ -17,6 +17,10 @@ pub spec fn Memory.page(self, position: Int) -> [u8] {
   }
 }
 
+pub spec fn Memory.is_blank(self, position: Int) -> Bool {
+  every byte in @page(position) { byte == 0 }
+}
+
 pub fn Memory.new(pages: Size, page_size: Size) -> Memory {
   proved require page_size >= 1 and pages * page_size <= 1 << 48
 
@@ -51,6 +55,8 @@ pub fn Memory.copy_page(edit self, from: Size, to: Size) {
 pub fn Memory.wipe_page(edit self, position: Size) {
   proved require position < @pages
 
+  claim @is_blank(position)
+  claim every other: Int { other == position or @page(other) == (old self).page(other) }
   claim never panics
 
   start = position * @page_size
@@ -60,8 +66,15 @@ pub fn Memory.wipe_page(edit self, position: Size) {
 
 // This has no early exit, so that it's compiled to vector instructions.
 fn is_all_zeros(bytes: [u8]) -> Bool {
+  claim result == every byte in bytes { byte == 0 }
+
   var bits = u8(0)
-  for byte in bytes { bits |= byte }
+  for at, byte in bytes {
+    invariant (bits == 0) == every seen in bytes[..at] { seen == 0 }
+
+    bits |= byte
+  }
+
   bits == 0
 }
 

@@ -39,6 +39,8 @@ pub spec fn Occupancy.cell(self, at: Int) -> Cell {
 
 pub spec fn Occupancy.is_closed(self, at: Int) -> Bool { is_covered(@spans, at) }
 
+pub spec fn Occupancy.is_protected(self, at: Int) -> Bool { is_covered_by_protected(@spans, at) }
+
 pub spec fn Occupancy.has_span(self, start: Int, end: Int) -> Bool { is_listed(@spans, start, end) }
 
 // Whether a page may go to a position.
@@ -273,6 +275,10 @@ pub fn Occupancy.close(edit self, chosen: Candidate, pages: Count, is_protected:
     @is_closed(at) == ((old self).is_closed(at) or from <= at < to)
   }
 
+  claim every at: Int {
+    @is_protected(at) == if from <= at < to { is_protected } else { (old self).is_protected(at) }
+  }
+
   claim every start: Int {
     every end: Int {
       @has_span(start, end) == ((old self).has_span(start, end) or (start == from and end == to))
@@ -298,6 +304,12 @@ pub fn Occupancy.reopen(edit self, from: Size, to: Int) -> ClosedSpan {
   claim (old self).has_span(from, to) and @closed_pages == old @closed_pages - (to - from)
   claim every at: Int {
     @is_closed(at) == ((old self).is_closed(at) and not from <= at < to)
+  }
+
+  claim result.start == from and result.end == to
+  claim every at in from..to { (old self).is_protected(at) == result.is_protected }
+  claim every at: Int {
+    @is_protected(at) == ((old self).is_protected(at) and not from <= at < to)
   }
 
   claim every start: Int {

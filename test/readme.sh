@@ -26,3 +26,5 @@ prints 3 '1 of 4 frames are ready
 2 of 4 frames are ready
 3 of 4 frames are ready
 4 of 4 frames are ready'
+
+prints 4 'the poster starts with 0'

@@ -14,12 +14,22 @@ spec fn is_listed(spans: [ClosedSpan], start: Int, end: Int) -> Bool {
   any span in spans { span.start == start and span.end == end }
 }
 
+spec fn is_covered_by_protected(spans: [ClosedSpan], at: Int) -> Bool {
+  opaque
+
+  any span in spans { span.is_protected and span.start <= at < span.end }
+}
+
 spec fn are_alike(spans: [ClosedSpan], others: [ClosedSpan]) -> Bool {
-  (every at: Int { is_covered(spans, at) == is_covered(others, at) }) and every start: Int {
-    every end: Int {
-      is_listed(spans, start, end) == is_listed(others, start, end)
+  (every at: Int { is_covered(spans, at) == is_covered(others, at) })
+    and (every at: Int {
+      is_covered_by_protected(spans, at) == is_covered_by_protected(others, at)
+    })
+    and every start: Int {
+      every end: Int {
+        is_listed(spans, start, end) == is_listed(others, start, end)
+      }
     }
-  }
 }
 
 spec fn are_apart(free: BitTree, loose: BitTree, fixed: BitTree, spans: [ClosedSpan]) -> Bool {
@@ -108,6 +118,15 @@ proof fn span_is_inserted(
     is_covered(after, at) == (is_covered(before, at) or span.start <= at < span.end)
   }
 
+  claim every at: Int {
+    is_covered_by_protected(after, at)
+      == if span.start <= at < span.end {
+        span.is_protected
+      } else {
+        is_covered_by_protected(before, at)
+      }
+  }
+
   claim every start: Int {
     every end: Int {
       is_listed(after, start, end)
@@ -126,6 +145,15 @@ proof fn span_is_removed(before: [ClosedSpan], after: [ClosedSpan], index: Int, 
   claim are_in_order(after, layout)
   claim every at: Int {
     is_covered(after, at) == (is_covered(before, at) and not span.start <= at < span.end)
+  }
+
+  claim every at in span.start..span.end {
+    is_covered_by_protected(before, at) == span.is_protected
+  }
+
+  claim every at: Int {
+    is_covered_by_protected(after, at)
+      == (is_covered_by_protected(before, at) and not span.start <= at < span.end)
   }
 
   claim every start: Int {
