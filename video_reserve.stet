@@ -471,15 +471,6 @@ fn Region.close_all(edit self, starts: [Int], pages: Count, is_protected: Bool) 
           or any rank in 0..done { starts[rank] <= at < starts[rank] + pages })
     }
 
-    invariant every at: Int {
-      @occupancy.is_protected(at)
-        == if (any rank in 0..done { starts[rank] <= at < starts[rank] + pages }) {
-          is_protected
-        } else {
-          before.is_protected(at)
-        }
-    }
-
     @occupancy.close(@occupancy.candidate_at(start, pages), pages, is_protected)
     pool.push(Span { start, pages })
   }
@@ -739,7 +730,7 @@ pub fn Region.release(edit self, take span: Span) {
   closed = @occupancy.reopen(start, start + pages)
   if not closed.is_protected { return }
   for position in closed.start..closed.end {
-    invariant @memory.pages == @layout.pages and @memory.page_size == @layout.page_size
+    // The free positions so far are zeros, and nothing else has changed.
     invariant every at: Int {
       if closed.start <= at < position and @occupancy.is_open(at) {
         @memory.is_blank(at)

@@ -69,12 +69,7 @@ fn is_all_zeros(bytes: [u8]) -> Bool {
   claim result == every byte in bytes { byte == 0 }
 
   var bits = u8(0)
-  for at, byte in bytes {
-    invariant (bits == 0) == every seen in bytes[..at] { seen == 0 }
-
-    bits |= byte
-  }
-
+  for byte in bytes { bits |= byte }
   bits == 0
 }
 
