@@ -189,39 +189,43 @@ writes and on any sequence of calls.
 - **Pages keep their contents.** A handle reads the same bytes wherever its page moves, until you
   write to the page or free it. A freed page's handle never reaches another page.
 - **No memory has two owners.** A write to a page or a buffer changes no other page or buffer, and
-  no call changes a buffer that's still held. A buffer is withheld just while its span has a
-  borrower.
-- **A protected buffer is all zeros once it's released,** whatever was drawn on it. A span, or each
-  buffer of a pool, is protected just if you asked, from then until its release. That wipes each of
-  its positions that has no borrower, and changes no other byte. No other call wipes, and asking for
-  a movable page, a span or a pool changes no byte. The other rules here hold for protected spans
-  just as for the rest.
+  no call changes a buffer that's still held. You can have a span's buffer as soon as its last
+  borrower has left, and no sooner.
+- **A protected buffer is all zeros once it's released,** whatever was drawn on it. If the span
+  wasn't clear yet, its borrowers keep their bytes and the rest of it is wiped. That covers the
+  buffer itself, and not a copy that you made. That the region makes no copy is only tested.
+- **Only what you asked to protect is wiped.** Protection lasts from your request to the release,
+  for a span or for each buffer of a pool. A release changes no byte outside its span, and none at
+  all if that isn't protected. Asking for a movable page, a span or a pool changes no byte either.
 - **The reserve can be taken back.** An unmovable page is never in it, and nor is a page with a
   long-term pin. A pinned or unmovable page never moves.
 - **A span gets no new borrowers, and no pin is granted in it,** until it's released. All of it is
   then available again.
-- **The span is the cheapest** that's aligned, in the reserve and clear of those that are held. It
-  has the fewest pinned pages, then the fewest pages, and then the lowest start.
+- **The span is the cheapest** of those that are aligned, lie in the reserve and overlap none that's
+  held. It has the fewest pinned pages, then the fewest pages, and then the lowest start.
 - **A step moves as many unpinned borrowers as its budget allows,** and no other page. So only a pin
   that was already held when a span was chosen can keep it from clearing. A step's `copied`,
   `remaining` and `status` are true.
-- **A pool is the best that there is.** No placement that has room has more buffers, up to `most`.
-  None with as many has fewer pinned pages, or as few and fewer pages, and none that costs the same
-  has a lower buffer. It's refused just when `fewest` have no place or no room. It moves no page,
-  and closes and takes from `available()` only its buffers.
-- **A step over several spans readies as many as its budget could,** however that was shared out. It
-  takes them in the order given above, stops only when the budget is spent or no borrower in them
-  can move, and moves no other page. Its `copied`, `remaining`, `ready` and `status` are true.
-- **`pin` moves only its own page, and only out of a span.** It leaves `available()` as it was, and is
-  refused just for a freed page, or one that's already pinned in a span.
-- **No call copies more than the table above says.** That counts the calls of the two functions in
-  [core/memory.stet](core/memory.stet) that copy. They're proved to change only the right bytes, but
-  not to do it with the least work.
+- **A pool is the best that there is.** It has as many buffers as have a place and room, up to
+  `most`. Of all pools that large, it has the fewest pinned pages, then the fewest pages, and then
+  the lowest starts. It's refused only if `fewest` buffers have no place or no room. Asking moves no
+  page, and the gaps between the buffers stay lent.
+- **A step over several spans readies as many as possible.** No other way to spend its budget would
+  ready more. It takes them in the order given above, stops only when the budget is spent or no
+  borrower in them can move, and moves no other page. Its `copied`, `remaining`, `ready` and
+  `status` are true.
+- **`pin` moves only its own page, and only out of a span.** It leaves `available()` as it was. It's
+  refused only for a freed page, or one that's already pinned in a span.
+- **No call copies more than the table above says, and only `release` wipes.** That counts the calls
+  of the three functions in [core/memory.stet](core/memory.stet) that copy or wipe. They're proved
+  to change only the right bytes, but not to do it with the least work.
 - **A call is refused only for cause:** too little room, no place for it, a pin, or a freed handle.
-  It then changes nothing. `available()` is 0 just when a movable page would be refused.
+  It then changes nothing. A movable page is refused when `available()` is 0, and never otherwise.
 - **A span or a pin has to match the region's records exactly,** or the call panics.
 - **Otherwise every call ends and none panics,** short of 2^63 allocations or 2^56 pins on one page.
 - Only `Region.new`, `begin_clearing` and `begin_pool` ask the heap for memory.
+
+These rules hold for protected spans just as for the rest.
 
 The proofs stop at the region's edge. They suppose that each handle, pin and span is used with the
 region that made it. They don't cover running out of heap, so a layout that's too large for the
