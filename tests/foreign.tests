@@ -38,6 +38,18 @@ test "another region's span isn't taken for one that it only overlaps" {
   expect message == "the span is from another region"
 }
 
+test "a protected span doesn't get the buffer of another region's unprotected one" {
+  message = panic_of(() => {
+    var a = small_region(0, 1), b = small_region(0, 1)
+    film = a.begin_clearing(1, is_protected: true)
+    _own = b.begin_clearing(1)
+    if edit b.buffer(film) is some(frame) { frame.fill(7) }
+    panic("it wasn't noticed")
+  })
+
+  expect message == "the span is from another region"
+}
+
 test "another region's pin doesn't end the pin of a page at another position" {
   message = panic_of(() => {
     var region = small_region(1, 1), other = small_region(0, 2)
