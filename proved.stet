@@ -134,6 +134,24 @@ pub fn draw_and_release(edit region: Region, take span: Span, picture: [u8]) {
   region.release(span)
 }
 
+// Whichever region a protected span is used with, a drawing lands only on positions that are
+// protected there and have no page. Only `release` opens those again, and it wipes them.
+pub fn draw_in_any_region(
+  edit maker: Region,
+  edit region: Region,
+  pages: Count,
+  alignment: Count,
+  picture: [u8],
+) {
+  claim every at: Int {
+    region.contents(at) == (old region).contents(at) or region.will_wipe(at)
+  }
+
+  span = maker.begin_clearing(pages, alignment, is_protected: true)
+  if edit region.buffer(span) is some(bytes) { bytes.copy_from(picture) }
+  maker.release(span)
+}
+
 // A region, with every pin and span that it has given out. Since those can't be copied, forged or
 // dropped, any program that uses them with their own region is some list of calls on a Session.
 pub type Session { region: Region, pins: List<HeldPin> = [], spans: List<Span> = [] }

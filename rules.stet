@@ -41,6 +41,11 @@ pub spec fn Region.is_closed(self, position: Int) -> Bool { @occupancy.is_closed
 // Whether a position is in a span that's held, and that was asked for as protected.
 pub spec fn Region.is_protected(self, position: Int) -> Bool { @occupancy.is_protected(position) }
 
+// Whether a position is protected and has no page, so that its span's release has to wipe it.
+pub spec fn Region.will_wipe(self, position: Int) -> Bool {
+  @is_protected(position) and @table.owner(position) is none
+}
+
 // Whether all of the bytes at a position are zeros.
 pub spec fn Region.is_blank(self, position: Int) -> Bool { @memory.is_blank(position) }
 
@@ -231,7 +236,7 @@ pub spec fn Region.has_set_protection(
 // other byte has changed.
 pub spec fn Region.has_wiped(self, before: Region, from: Int, to: Int) -> Bool {
   every at: Int {
-    if from <= at < to and before.is_protected(at) and before.table.owner(at) is none {
+    if from <= at < to and before.will_wipe(at) {
       @is_blank(at)
     } else {
       @contents(at) == before.contents(at)
