@@ -1,7 +1,10 @@
 # Notes
 
 ## Open questions about the spec
-None.
+- Is it acceptable that a pattern such as `Span { start, pages }` now needs a `..` at its end? The
+  ticket asks both that a span only match one with the same protection, and that old programs
+  compile unchanged. For the first, a span has to carry its protection, and Stet refuses a pattern
+  that leaves out a field, even a private one. Rule 11 was put first.
 
 ## Rules that must always hold
 1. No memory is given to two owners at once, and a freed page's handle never reaches another page.
@@ -19,7 +22,7 @@ None.
 10. A step over several spans never copies more than its one budget, and no other way to spend that
     would leave more of them ready.
 11. Once a protected buffer is released, nothing that was drawn on it can be read there through any
-    page or buffer.
+    page or buffer. That goes for whatever is drawn through a protected span, with whichever region.
 
 ## Other rules
 - Handles, pins and spans belong to the region that made them. Using one with another is the caller's
@@ -29,8 +32,6 @@ None.
 - A protected span that's released before it's clear gives back only the positions that have no
   borrower, and just those are wiped. Its borrowers keep their bytes (rule 2), and their positions
   aren't wiped when they later leave. Nothing can have been drawn there, since it had no buffer.
-- The region remembers which spans are protected, so a mix-up with another region's span can't skip
-  a wipe.
 - `begin_clearing` chooses each span on its own, so the first may leave no place for a second.
   `begin_pool` chooses its buffers together, and never moves a span that's already held.
 - Cheapest means the fewest pinned pages, and then the fewest copies. So a full span with no pins is

@@ -178,7 +178,9 @@ even of the page size. A call that's refused fails with a `Refusal`, and changes
   are held for good.
 - **Use handles, pins and spans only with the region that made them.** Nothing ties them to it, and
   two regions give out the same ones. A pin or a span that matches none of a region's own makes it
-  panic. But one that does match is taken for it, and so is a handle, with no warning.
+  panic, before it lends or changes any bytes. A span matches only if its `start`, `pages` and
+  `is_protected` are all the same. But a pin or a span that matches in everything is taken for the
+  region's own, and so is a handle, with no warning.
 - A region has one owner, and no lock.
 
 ## What's proved, and what's tested

@@ -30,9 +30,14 @@ pub spec fn Region.is_unmovable(self, handle: Handle) -> Bool {
 // The bytes at a position. proved.stet shows that `bytes` and `buffer` return these.
 pub spec fn Region.contents(self, position: Int) -> [u8] { @memory.page(position) }
 
-// Whether a span is being cleared, or is in use.
+// Whether a span with this start, size and protection is being cleared, or is in use.
 pub spec fn Region.holds(self, span: Span) -> Bool {
   @occupancy.has_span(span.start, span.start + span.pages)
+    and @is_protected(span.start) == span.is_protected
+}
+
+pub spec fn Span.matches(self, other: Span) -> Bool {
+  @start == other.start and @pages == other.pages and @is_protected == other.is_protected
 }
 
 // Whether a position is in a span that's held.
@@ -196,9 +201,7 @@ pub spec fn Region.has_closed(self, other: Region, span: Span) -> Bool {
       @is_closed(at) == (other.is_closed(at) or span.start <= at < end)
     })
     and (every at in span.start..end { not other.is_closed(at) })
-    and every held: Span {
-      @holds(held) == (other.holds(held) or (held.start == span.start and held.pages == span.pages))
-    }
+    and every held: Span { @holds(held) == (other.holds(held) or held.matches(span)) }
 }
 
 // Whether the spans that are held are those of another region, and these new ones.
@@ -209,9 +212,7 @@ pub spec fn Region.has_closed_all(self, other: Region, spans: [Span]) -> Bool {
         == (other.is_closed(at) or any span in spans { span.start <= at < span.start + span.pages })
     })
     and every held: Span {
-      @holds(held)
-        == (other.holds(held)
-          or any span in spans { held.start == span.start and held.pages == span.pages })
+      @holds(held) == (other.holds(held) or any span in spans { held.matches(span) })
     }
 }
 

@@ -28,8 +28,12 @@ pub type Handle = page_table.Handle
 pub unique type Pin { pub readonly page: Handle, pub readonly position: Size } must finish
 
 // Keeps a part of the reserve for playback until it's given to `release`, which has to happen on
-// every path. Both fields are in pages.
-pub unique type Span { pub readonly start: Size, pub readonly pages: Size } must finish
+// every path. Its start and its size are in pages.
+pub unique type Span {
+  pub readonly start: Size,
+  pub readonly pages: Size,
+  pub readonly is_protected: Bool,
+} must finish
 
 fn Span.end(self) -> Int { @start + @pages }
 
@@ -346,7 +350,9 @@ pub fn Region.begin_clearing(
   }
 
   claim if succeeds {
-    result.pages == pages and before.has_place_for(result.start, pages, alignment)
+    result.pages == pages
+      and result.is_protected == is_protected
+      and before.has_place_for(result.start, pages, alignment)
   }
 
   // No span that it could have chosen is cheaper.
@@ -382,7 +388,7 @@ pub fn Region.begin_clearing(
   chosen = @occupancy.cheapest_span(pages, alignment) else fail :no_span
   @check_room(pages)
   @occupancy.close(chosen, pages, is_protected)
-  Span { start: chosen.start, pages }
+  Span { start: chosen.start, pages, is_protected }
 }
 
 // Chooses equal spans all at once, and returns them in order of position. There are as many as have
@@ -415,7 +421,7 @@ pub fn Region.begin_pool(
   claim if succeeds {
     fewest <= result.size <= most
       and before.has_place_for_pool(starts_of(result), pages, alignment)
-      and every span in result { span.pages == pages }
+      and every span in result { span.pages == pages and span.is_protected == is_protected }
   }
 
   // No pool that it could have chosen is larger, or as large and cheaper.
@@ -454,7 +460,8 @@ fn Region.close_all(edit self, starts: [Int], pages: Count, is_protected: Bool) 
 
   spec before = old self
 
-  claim starts_of(result) == starts and every span in result { span.pages == pages }
+  claim starts_of(result) == starts
+    and every span in result { span.pages == pages and span.is_protected == is_protected }
   claim @has_closed_all(before, result) and @available() == before.available() - starts.size * pages
   claim @has_set_protection(before, result, is_protected)
   claim @table == before.table
@@ -463,8 +470,10 @@ fn Region.close_all(edit self, starts: [Int], pages: Count, is_protected: Bool) 
   var pool = List<Span>()
   for done, start in starts {
     invariant @occupancy.closed_pages == before.occupancy.closed_pages + done * pages
-    invariant pool.size == done
-      and every rank, span in pool { span.start == starts[rank] and span.pages == pages }
+    invariant pool.size == done and every rank, span in pool {
+      span.start == starts[rank] and span.pages == pages and span.is_protected == is_protected
+    }
+
     invariant every at: Int {
       @occupancy.is_closed(at)
         == (before.is_closed(at)
@@ -472,7 +481,7 @@ fn Region.close_all(edit self, starts: [Int], pages: Count, is_protected: Bool) 
     }
 
     @occupancy.close(@occupancy.candidate_at(start, pages), pages, is_protected)
-    pool.push(Span { start, pages })
+    pool.push(Span { start, pages, is_protected })
   }
 
   pool
@@ -515,7 +524,7 @@ pub fn Region.step(edit self, span: Span, budget: Budget) -> Progress {
   claim terminates
   claim never allocates
 
-  closed = @occupancy.span_at(span.start, span.end())
+  closed = @occupancy.span_at(span.start, span.end(), span.is_protected)
   proof span_is_closed(@occupancy, closed.start, closed.end)
   var copied: Size = 0
   while copied < budget and @occupancy.first_loose_in(closed) is some(position) {
@@ -640,7 +649,7 @@ fn Region.next_to_clear(self, spans: [Span]) -> Size? {
       none => first_turn is none and every seen in spans[..index] { not @has_unpinned(seen) }
     }
 
-    closed = @occupancy.span_at(span.start, span.end())
+    closed = @occupancy.span_at(span.start, span.end(), span.is_protected)
     proof span_counts_agree(self, span)
     if @occupancy.first_loose_in(closed) is none { continue }
     is_pinned = @occupancy.first_fixed_in(closed) is not none
@@ -673,7 +682,7 @@ fn Region.joint_progress(self, spans: [Span], copied: Budget) -> JointProgress {
     invariant is_under_way == any other in seen { @has_unpinned(other) }
     invariant is_lowest_pinned(self, seen, lowest_pinned)
 
-    closed = @occupancy.span_at(span.start, span.end())
+    closed = @occupancy.span_at(span.start, span.end(), span.is_protected)
     proof span_counts_agree(self, span)
     proof if are_distinct(spans) { borrowers_fit(self, spans[..index + 1]) }
     remaining = Size.of(remaining + closed.borrowers) else repeated_span()
@@ -704,7 +713,7 @@ fn repeated_span() -> never {
 // Returns the span's own bytes, to read or change in place, or none while it still has a borrower.
 // They start as whatever was there before.
 pub fn Region.buffer(self, span: Span) -> edit [u8]? {
-  closed = @occupancy.span_at(span.start, span.end())
+  closed = @occupancy.span_at(span.start, span.end(), span.is_protected)
   if closed.borrowers > 0 { return none }
   @memory.at(closed.start, closed.end)
 }
@@ -726,8 +735,8 @@ pub fn Region.release(edit self, take span: Span) {
   claim never panics except [occupancy.foreign_span]
   claim never allocates
 
-  Span { start, pages } = take span
-  closed = @occupancy.reopen(start, start + pages)
+  Span { start, pages, is_protected } = take span
+  closed = @occupancy.reopen(start, start + pages, is_protected)
   if not closed.is_protected { return }
   for position in closed.start..closed.end {
     // The free positions so far are zeros, and nothing else has changed.

@@ -300,13 +300,13 @@ pub fn Occupancy.close(edit self, chosen: Candidate, pages: Count, is_protected:
 }
 
 // Lends a closed span again, and returns it. Any borrowers that it still has stay where they are.
-pub fn Occupancy.reopen(edit self, from: Size, to: Int) -> ClosedSpan {
+pub fn Occupancy.reopen(edit self, from: Size, to: Int, is_protected: Bool) -> ClosedSpan {
   claim (old self).has_span(from, to) and @closed_pages == old @closed_pages - (to - from)
   claim every at: Int {
     @is_closed(at) == ((old self).is_closed(at) and not from <= at < to)
   }
 
-  claim result.start == from and result.end == to
+  claim result.start == from and result.end == to and result.is_protected == is_protected
   claim every at in from..to { (old self).is_protected(at) == result.is_protected }
   claim every at: Int {
     @is_protected(at) == ((old self).is_protected(at) and not from <= at < to)
@@ -321,7 +321,7 @@ pub fn Occupancy.reopen(edit self, from: Size, to: Int) -> ClosedSpan {
   claim @loose == old @loose and @fixed == old @fixed and @closed_pages <= old @closed_pages
   claim never panics except [foreign_span]
 
-  index = @index_of_span(from, to)
+  index = @index_of_span(from, to, is_protected)
   span = @spans.remove(index)
   proof span_is_removed(old @spans, @spans, index, @layout)
   @closed_pages -= span.end - span.start
@@ -330,8 +330,9 @@ pub fn Occupancy.reopen(edit self, from: Size, to: Int) -> ClosedSpan {
   span
 }
 
-pub fn Occupancy.span_at(self, start: Size, end: Int) -> ClosedSpan {
+pub fn Occupancy.span_at(self, start: Size, end: Int, is_protected: Bool) -> ClosedSpan {
   claim @has_span(start, end) and result.start == start and result.end == end
+  claim every at in start..end { @is_protected(at) == is_protected }
   claim result.borrowers == @pages_in(result.start, result.end)
   claim (result.borrowers == 0)
       == (every at in result.start..result.end { @cell(at) == :empty }) by {
@@ -340,7 +341,7 @@ pub fn Occupancy.span_at(self, start: Size, end: Int) -> ClosedSpan {
 
   claim never panics except [foreign_span]
 
-  @spans[@index_of_span(start, end)]
+  @spans[@index_of_span(start, end, is_protected)]
 }
 
 pub fn Occupancy.first_loose_in(self, span: ClosedSpan) -> Size? { first_in(@loose, span) }
@@ -356,9 +357,10 @@ fn first_in(positions: BitTree, span: ClosedSpan) -> Size? {
   if first < span.end { first } else { none }
 }
 
-fn Occupancy.index_of_span(self, start: Size, end: Int) -> Size {
+fn Occupancy.index_of_span(self, start: Size, end: Int, is_protected: Bool) -> Size {
   index = @find_span(start) else foreign_span()
-  if @spans[index].start != start or @spans[index].end != end { foreign_span() }
+  span = @spans[index]
+  if span.start != start or span.end != end or span.is_protected != is_protected { foreign_span() }
   index
 }
 

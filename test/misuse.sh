@@ -45,11 +45,13 @@ refused '_ = region.buffer(span)' 'moved'
 refused '_ = region.step(span, 1)' 'moved'
 refused 'var other = copy region; other.free(page); region.free(page)' "can't be copied"
 refused 'region.unpin(Pin { page, position: 0 })' 'private-field'
-refused 'region.release(Span { start: 1, pages: 1 })' 'private-field'
+refused 'region.release(Span { start: 1, pages: 1, is_protected: false })' 'private-field'
 refused 'var held = region.pin(page); held.page = page; region.unpin(held)' 'private-field'
 refused 'var held = region.pin(page); held.position = 1; region.unpin(held)' 'private-field'
 refused 'var held = region.begin_clearing(1); held.start = 0; region.release(held)' 'private-field'
 refused 'var held = region.begin_clearing(1); held.pages = 2; region.release(held)' 'private-field'
+refused 'var held = region.begin_clearing(1); held.is_protected = true; region.release(held)' \
+  'private-field'
 
 # If the second call is refused, the first one's pin or span is lost.
 refused 'a = region.pin(page); b = region.pin(page); region.unpin(a); region.unpin(b)' \

@@ -3,7 +3,7 @@
 import runtime
 import sim
 import tasks
-import video_reserve { Span }
+import video_reserve { Region, Span }
 import ./helpers { granted, read_page, small_region }
 
 // Returns the message of the panic that the calls end in. Each test has a panic of its own for a
@@ -14,25 +14,43 @@ fn panic_of(calls: concurrent fn()) -> Text? {
   none
 }
 
+type Call = release | buffer | step | step_all
+
+// Gives another region's span to one of the calls that take a span.
+fn mix_up(edit region: Region, take span: Span, call: Call) -> never {
+  match call {
+    :release => region.release(span)
+    :buffer => _ = region.buffer(span)
+    :step => _ = region.step(span, 1)
+    :step_all => {
+      spans: List<Span> = [span]
+      _ = region.step_all(spans, each(0, 1))
+      panic("it wasn't noticed")
+    }
+  }
+
+  panic("it wasn't noticed")
+}
+
 test "another region's span isn't taken for one that it only overlaps" {
   (start, pages) = each((4, 1), (4, 5), (6, 2), (5, 4), (0, 4))
-  call = each("release", "buffer", "step", "step_all")
+  call = each(Call.all)
   message = panic_of(() => {
     var region = small_region(4, 4), other = small_region(start, pages)
     _own = region.begin_clearing(4)
-    span = other.begin_clearing(pages)
-    match call {
-      "release" => region.release(span)
-      "buffer" => _ = region.buffer(span)
-      "step" => _ = region.step(span, 1)
-      else => {
-        spans: List<Span> = [span]
-        _ = region.step_all(spans, each(0, 1))
-        panic("it wasn't noticed")
-      }
-    }
+    mix_up(edit region, other.begin_clearing(pages), call)
+  })
 
-    panic("it wasn't noticed")
+  expect message == "the span is from another region"
+}
+
+test "another region's span isn't taken for one whose protection differs" {
+  is_protected = each(true, false)
+  call = each(Call.all)
+  message = panic_of(() => {
+    var region = small_region(0, 1), other = small_region(0, 1)
+    _own = region.begin_clearing(1, is_protected: is_protected)
+    mix_up(edit region, other.begin_clearing(1, is_protected: not is_protected), call)
   })
 
   expect message == "the span is from another region"
@@ -65,12 +83,20 @@ test "another region's pin doesn't end the pin of a page at another position" {
 }
 
 test "a mix-up that isn't noticed still wipes a protected buffer" {
-  var region = small_region(0, 1), other = small_region(0, 1)
-  own = region.begin_clearing(1, is_protected: true)
-  foreign = granted(() => other.begin_clearing(1))
-  if edit region.buffer(own) is some(frame) { frame.fill(7) }
-  region.release(foreign)
-  other.release(own)
-  page = region.allocate_movable()
-  expect read_page(region, page) == [0, 0, 0, 0]
+  var a = small_region(0, 1), b = small_region(0, 1)
+  of_a = a.begin_clearing(1, is_protected: true)
+  of_b = granted(() => b.begin_clearing(1, is_protected: true))
+  edit frame = b.buffer(of_a) else panic("the spans match in everything")
+  frame.fill(7)
+  if each(true, false) {
+    a.release(of_a)
+    b.release(of_b)
+  } else {
+    a.release(of_b)
+    b.release(of_a)
+  }
+
+  page_of_a = a.allocate_movable()
+  page_of_b = b.allocate_movable()
+  expect read_page(a, page_of_a) == [0, 0, 0, 0] and read_page(b, page_of_b) == [0, 0, 0, 0]
 }
