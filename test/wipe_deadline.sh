@@ -8,4 +8,4 @@ program=tmp/wipe_deadline
 trap 'rm -f "$program"' EXIT
 
 stet build bench/wipe_deadline.stet -o "$program"
-"$program"
+STET_MEMORY=2400M "$program"
