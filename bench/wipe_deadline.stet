@@ -1,42 +1,92 @@
-// Fails unless wiping and releasing a 4K frame takes less than a picture's time, however much of it
-// was drawn. Run it with STET_MEMORY=2400M, so that the region gets no huge pages.
+// Fails unless wiping and releasing a 4K frame takes less than a picture's time, and no memory from
+// the system, whichever of its bytes were drawn. With STET_MEMORY=2400M, it gets no huge pages.
 import cores
+import random { Rng }
+import runtime
 import video_reserve { Layout, Region }
 
-const layout = Layout { pages: 524_288, reserve_start: 393_216, reserve_pages: 131_072 }
-const rows = 3240
+const television = Layout { pages: 524_288, reserve_start: 393_216, reserve_pages: 131_072 }
 const row_size = 7680
+const frame_size = 3240 * row_size
 const picture_time = 16ms
 
-// The best of several tries leaves out what else the machine was doing. Each has a new region, so
-// the wipe is the first to touch whatever wasn't drawn on.
-fn best_time(width: Int) -> Duration {
-  var best = 1h
-  for _ in 0..7 {
-    var region = Region.new(layout)
-    span = region.begin_clearing(6075, is_protected: true)
-    edit frame = region.buffer(span) else panic("a new region has no borrowers")
-    for row in 0..rows { frame[row * row_size..][..width].fill(255) }
-    start = Clock.monotonic()
-    region.release(span)
-    best = min(best, Clock.monotonic() - start)
+// The system counts resident memory in batches, so that may seem to grow a little by itself.
+const memory_noise = 256 * 1024
 
-    // Reading the frame again keeps the compiler from leaving out the wipe.
-    next = region.begin_clearing(6075)
-    is_wiped = region.buffer(next) is some(bytes) and bytes.all(byte => byte == 0)
-    region.release(next)
-    if not is_wiped { panic("the frame wasn't wiped") }
+// Draws `width` bytes in every `stride`, starting at `first`.
+data Drawing { layout: Layout, first: Int, width: Int, stride: Int }
+
+data Cost { time: Duration, memory: Int }
+
+// The region's pages may be larger or smaller than the system's, and lie anywhere across them. It
+// has 2 GiB unless they're tiny, since a small region would get memory that was written before.
+fn random_drawing(edit rng: Rng, page_size: Int) -> Drawing {
+  pages = min((1 << 31) / page_size, 1 << 21)
+  reserve_pages = frame_size.ceil_div(page_size)
+  stride = rng.between(1, 1 << rng.between(10, 17))
+  Drawing {
+    layout: Layout { page_size, pages, reserve_start: rng.below(100), reserve_pages },
+    first: rng.below(stride),
+    width: rng.between(1, stride.ceil_div(1 << rng.below(12))),
+    stride,
   }
-
-  best
 }
 
-fn check_releases() {
-  for width in [0, 7680, 1280, 512, 128, 1] {
-    time = best_time(width)
-    Console.print("with {width} bytes of each row drawn, the release took {time}")
-    if time >= picture_time { panic("the release missed its picture") }
+fn resident_memory() -> Int {
+  _ = Timer.sleep(12ms)  // The runtime's sample is up to 10 ms old.
+  runtime.read(:resident) else panic("the system doesn't report resident memory")
+}
+
+// The region is new, so the wipe is the first to touch whatever wasn't drawn on.
+fn cost_of_release(drawing: Drawing) -> Cost {
+  var region = Region.new(drawing.layout)
+  pages = frame_size.ceil_div(drawing.layout.page_size)
+  span = region.begin_clearing(pages, is_protected: true)
+  edit frame = region.buffer(span) else panic("a new region has no borrowers")
+  for at in drawing.first..=frame.size - drawing.width by drawing.stride {
+    frame[at..at + drawing.width].fill(255)
   }
+
+  resident = resident_memory()
+  start = Clock.monotonic()
+  region.release(span)
+  cost = Cost { time: Clock.monotonic() - start, memory: resident_memory() - resident }
+
+  // Reading the frame again keeps the compiler from leaving out the wipe.
+  next = region.begin_clearing(pages)
+  is_wiped = region.buffer(next) is some(bytes) and bytes.count(byte => byte != 0) == 0
+  region.release(next)
+  if not is_wiped { panic("the frame wasn't wiped") }
+  cost
+}
+
+// The best of several tries leaves out what else the machine was doing.
+fn is_within_limits(drawing: Drawing) -> Bool {
+  var best = cost_of_release(drawing)
+  for _ in 0..6 {
+    cost = cost_of_release(drawing)
+    best = Cost { time: min(best.time, cost.time), memory: min(best.memory, cost.memory) }
+  }
+
+  Console.print("{best} for {drawing}")
+  best.time < picture_time and best.memory <= memory_noise
+}
+
+fn count_misses() -> Int {
+  var misses = 0
+  for width in [0, 1, 128, 512, 1280, row_size] {
+    drawing = Drawing { layout: television, first: 0, width, stride: row_size }
+    if not is_within_limits(drawing) { misses += 1 }
+  }
+
+  var rng = random.new(1)
+  for page_size in [16, 67, 1000, 4096, 5000, 1 << 16, 1 << 21] {
+    for _ in 0..3 {
+      if not is_within_limits(random_drawing(edit rng, page_size)) { misses += 1 }
+    }
+  }
+
+  misses
 }
 
 type Flag { is_up: Bool = false }
@@ -52,7 +102,8 @@ fn main() {
   with Finished = Flag {} {
     cores.each(3, core => {
       if core == 0 {
-        check_releases() catch e { panic("the check couldn't run: {e}") }
+        misses = count_misses() catch _ { panic("each region has room for a frame") }
+        if misses > 0 { panic("a release took too long, or took memory") }
         Finished.raise()
       }
 
