@@ -23,6 +23,8 @@
     would leave more of them ready.
 11. Once a protected buffer is released, nothing that was drawn on it can be read there through any
     page or buffer. That goes for whatever is drawn through a protected span, with whichever region.
+12. A protected 4K frame is wiped and released in less than 16 ms, however much of it was drawn, and
+    that asks for no memory.
 
 ## Other rules
 - Handles, pins and spans belong to the region that made them. Using one with another is the caller's

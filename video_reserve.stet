@@ -122,7 +122,7 @@ pub unique type Region {
   claim every pub method except [bytes, buffer, pin_long_term] { Memory.swap_pages never called }
 
   // Only a release wipes.
-  claim every method except [bytes, buffer, release] { Memory.wipe_page never called }
+  claim every method except [bytes, buffer, release] { Memory.wipe never called }
 
 pub fn Region.new(layout: Layout) -> Region fails BadLayout {
   claim fails == not layout.is_valid()
@@ -738,17 +738,21 @@ pub fn Region.release(edit self, take span: Span) {
   Span { start, pages, is_protected } = take span
   closed = @occupancy.reopen(start, start + pages, is_protected)
   if not closed.is_protected { return }
-  for position in closed.start..closed.end {
+  var done = closed.start
+  while @occupancy.first_free_stretch(done, closed.end) is some((from, to)) {
     // The free positions so far are zeros, and nothing else has changed.
     invariant every at: Int {
-      if closed.start <= at < position and @occupancy.is_open(at) {
+      if closed.start <= at < done and @occupancy.is_open(at) {
         @memory.is_blank(at)
       } else {
         @memory.page(at) == (old @memory).page(at)
       }
     }
 
-    if @occupancy.is_free(position) { @memory.wipe_page(position) }
+    decreases closed.end - done
+
+    @memory.wipe(from, to)
+    done = to
   }
 }
 

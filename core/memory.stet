@@ -50,18 +50,68 @@ pub fn Memory.copy_page(edit self, from: Size, to: Size) {
   @bytes.copy_items(from * @page_size, to * @page_size, @page_size)
 }
 
-// Leaves a page all zeros. It doesn't write to one that already is, since the system may not have
-// given that any memory yet, and doing so for a whole frame can take longer than a picture.
-pub fn Memory.wipe_page(edit self, position: Size) {
-  proved require position < @pages
+// The system supplies memory in pages of at least this many bytes, each when it's first written to.
+const system_page_size = 4096
 
-  claim @is_blank(position)
-  claim every other: Int { other == position or @page(other) == (old self).page(other) }
+// Leaves the positions from..to all zeros. It writes only to system pages that have been written to
+// before, since getting the rest of a frame's would take memory, and longer than a picture.
+pub fn Memory.wipe(edit self, from: Size, to: Size) {
+  proved require from <= to <= @pages
+
+  claim every position: Int {
+    if from <= position < to {
+      @is_blank(position)
+    } else {
+      @page(position) == (old self).page(position)
+    }
+  }
+
   claim never panics
 
-  start = position * @page_size
-  edit page = @bytes[start..start + @page_size]
-  if not is_all_zeros(page) { page.fill(0) }
+  wipe_bytes(edit @bytes[from * @page_size..to * @page_size])
+}
+
+// Nothing says where the system's pages start, but a piece lies across two of them at most. So all
+// that's between its first and last bytes that aren't zeros shares a page with one of those two.
+fn wipe_bytes(edit bytes: [u8]) {
+  claim every byte in bytes { byte == 0 }
+
+  for start in 0..bytes.size by system_page_size {
+    edit piece = bytes[start..min(start + system_page_size, bytes.size)]
+
+    // Reading it straight through first is quicker than missing the cache in the two searches.
+    if is_all_zeros(piece) { continue }
+    edit rest = piece[leading_zeros(piece)..]
+    drawn = rest.size - trailing_zeros(rest)
+    rest[..drawn].fill(0)
+  }
+}
+
+// Zeros are passed over in large blocks at first, and then in smaller ones.
+const block_sizes = [256, 16, 1]
+
+fn leading_zeros(bytes: [u8]) -> Size {
+  claim result <= bytes.size and every byte in bytes[..result] { byte == 0 }
+  claim result == bytes.size or bytes[result] != 0
+
+  var at = 0
+  for size in block_sizes {
+    while at + size <= bytes.size and is_all_zeros(bytes[at..at + size]) { at += size }
+  }
+
+  at
+}
+
+fn trailing_zeros(bytes: [u8]) -> Size {
+  claim result <= bytes.size and every byte in bytes[bytes.size - result..] { byte == 0 }
+  claim result == bytes.size or bytes[bytes.size - result - 1] != 0
+
+  var end = bytes.size
+  for size in block_sizes {
+    while end >= size and is_all_zeros(bytes[end - size..end]) { end -= size }
+  }
+
+  bytes.size - end
 }
 
 // This has no early exit, so that it's compiled to vector instructions.

@@ -344,6 +344,24 @@ pub fn Occupancy.span_at(self, start: Size, end: Int, is_protected: Bool) -> Clo
   @spans[@index_of_span(start, end, is_protected)]
 }
 
+// Returns the start and the end of the first stretch of free positions in from..to.
+pub fn Occupancy.first_free_stretch(self, from: Size, to: Size) -> (Size, Size)? {
+  proved require to <= @layout.pages and every at in from..to { not @is_closed(at) }
+
+  claim match result {
+    some((start, end)) => from <= start < end <= to
+      and every at in from..end { @is_open(at) == (at >= start) }
+    none => every at in from..to { not @is_open(at) }
+  }
+
+  claim never panics
+
+  start = try @free.first_from(from)
+  if start >= to { return none }
+  next_page = min(@loose.first_from(start) else to, @fixed.first_from(start) else to)
+  (start, min(next_page, to))
+}
+
 pub fn Occupancy.first_loose_in(self, span: ClosedSpan) -> Size? { first_in(@loose, span) }
 
 pub fn Occupancy.first_fixed_in(self, span: ClosedSpan) -> Size? { first_in(@fixed, span) }

@@ -1,3 +1,4 @@
+import random
 import video_reserve { Handle, JointProgress, Layout, Region, Span }
 import ./helpers {
   ask_for_pool, ask_for_span, fill, granted, label, lent_region, position_of, read_page,
@@ -162,6 +163,21 @@ test "a single bit is wiped, wherever it is in a page" {
     region.release(span)
     expect read_new_span(edit region, 1) == run(page_size, 0)
   }
+}
+
+test "a few scattered bytes are wiped, and no byte beside the span" (seed: u32) {
+  var rng = random.new(seed)
+  page_size = rng.between(1, 1 << rng.between(1, 13))
+  var region = Region.new(Layout { page_size, pages: 5, reserve_start: 1, reserve_pages: 3 })
+  neighbors = [region.allocate_unmovable(), region.allocate_unmovable()]
+  for page in neighbors { write(edit region, page, run(page_size, 9)) }
+
+  span = region.begin_clearing(3, is_protected: true)
+  edit frame = region.buffer(span) else panic("the span is clear")
+  for _ in 0..rng.below(12) { frame[rng.below(frame.size)] = u8(rng.between(1, 255)) }
+  region.release(span)
+  expect read_new_span(edit region, 3) == run(3 * page_size, 0)
+  for page in neighbors { expect read_page(region, page) == run(page_size, 9) }
 }
 
 test "all of a 4K frame is wiped, and nothing after it" {
