@@ -25,6 +25,8 @@
     page or buffer. That goes for whatever is drawn through a protected span, with whichever region.
 12. A protected 4K frame is wiped and released in less than 16 ms, however much of it was drawn, and
     that asks for no memory.
+13. Writing one buffer while reading others changes no other buffer or page, and makes no copy of
+    any. None of the bytes on loan can be kept past a later call that changes the region.
 
 ## Other rules
 - Handles, pins and spans belong to the region that made them. Using one with another is the caller's
@@ -34,6 +36,8 @@
 - A protected span that's released before it's clear gives back only the positions that have no
   borrower, and just those are wiped. Its borrowers keep their bytes (rule 2), and their positions
   aren't wiped when they later leave. Nothing can have been drawn there, since it had no buffer.
+- While one buffer is written, each other buffer or page is asked for on its own. Being refused one
+  doesn't end the writing, or undo what has been written.
 - `begin_clearing` chooses each span on its own, so the first may leave no place for a second.
   `begin_pool` chooses its buffers together, and never moves a span that's already held.
 - Cheapest means the fewest pinned pages, and then the fewest copies. So a full span with no pins is
