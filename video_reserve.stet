@@ -8,7 +8,7 @@ part rules, proofs/region, proofs/pool, proofs/joint_step
 
 import ./core/bit_tree { count_is_zero }
 import ./core/layout as layouts
-import ./core/memory { Memory }
+import ./core/memory { Memory, Surroundings }
 import ./core/occupancy { ClosedSpan, Occupancy, span_is_closed }
 import ./core/page_table { PageTable, swapped }
 import ./core/pool_search
@@ -97,32 +97,43 @@ pub unique type Region {
     }
   }
 
-  // These hold for every call that changes a region, including any that's added later. What `bytes`
-  // and `buffer` let a caller change is in proved.stet.
-  claim every method except [bytes, buffer] { @layout == old @layout and @harms_nobody(old self) }
-  claim every pub method except [bytes, buffer] {
+  // These hold for every call that changes a region, including any that's added later. What
+  // `bytes`, `buffer` and `edit_buffer` let a caller change is in proved.stet.
+  claim every method except [bytes, buffer, edit_buffer] {
+    @layout == old @layout and @harms_nobody(old self)
+  }
+  claim every pub method except [bytes, buffer, edit_buffer] {
     if fails { identical(self, old self) }
   }
-  claim every method except [bytes, buffer, begin_clearing, begin_pool, close_all, release] {
-    @has_same_spans(old self)
-  }
+  claim every method except [
+    bytes,
+    buffer,
+    edit_buffer,
+    begin_clearing,
+    begin_pool,
+    close_all,
+    release,
+  ] { @has_same_spans(old self) }
 
   // No call borrows the bytes to copy them itself. Only these have Memory copy them, and each has
   // its own limit.
-  claim every method except [bytes, buffer] { Memory.lent_offset never called }
+  claim every method except [bytes, buffer, edit_buffer] { Memory.lent_offset never called }
   claim every pub method except [
     bytes,
     buffer,
+    edit_buffer,
     allocate_unmovable,
     pin,
     pin_long_term,
     step,
     step_all,
   ] { Memory.copy_page never called }
-  claim every pub method except [bytes, buffer, pin_long_term] { Memory.swap_pages never called }
+  claim every pub method except [bytes, buffer, edit_buffer, pin_long_term] {
+    Memory.swap_pages never called
+  }
 
   // Only a release wipes.
-  claim every method except [bytes, buffer, release] { Memory.wipe never called }
+  claim every method except [bytes, buffer, edit_buffer, release] { Memory.wipe never called }
 
 pub fn Region.new(layout: Layout) -> Region fails BadLayout {
   claim fails == not layout.is_valid()
@@ -716,6 +727,38 @@ pub fn Region.buffer(self, span: Span) -> edit [u8]? {
   closed = @occupancy.span_at(span.start, span.end(), span.is_protected)
   if closed.borrowers > 0 { return none }
   @memory.at(closed.start, closed.end)
+}
+
+// Calls `work` with the span's own bytes to change, and with the region's other buffers and pages
+// to read. It returns what `work` does, or none, without calling it, while the span has a borrower.
+pub inline fn Region.edit_buffer<R: Any + Owned, E>(
+  edit self,
+  span: Span,
+  work: fn(edit [u8], Others) -> R fails E,
+) -> R? fails E {
+  closed = @occupancy.span_at(span.start, span.end(), span.is_protected)
+  if closed.borrowers > 0 { return none }
+  some(@memory.edit_at(closed.start, closed.end, (edit bytes, around) => {
+    work(edit bytes, Others { memory: around, table: @table, occupancy: @occupancy })
+  }))
+}
+
+// What can be read of a region while `edit_buffer` lends one of its buffers.
+pub type Others { memory: Surroundings, table: read PageTable, occupancy: read Occupancy }
+
+// Returns the span's own bytes, or none if it still has a borrower or is the one being written.
+pub fn Others.buffer(self, span: Span) -> [u8]? {
+  from self
+
+  closed = @occupancy.span_at(span.start, span.end(), span.is_protected)
+  if closed.borrowers > 0 { return none }
+  @memory.at(closed.start, closed.end)
+}
+
+// Returns the page's own bytes, or none if it has been freed.
+pub fn Others.bytes(self, handle: Handle) -> [u8]? {
+  position = Int((try @table.get(handle)).position)
+  @memory.at(position, position + 1)
 }
 
 // Lends a span out again, whether playback has ended or was called off before the span was clear.

@@ -35,7 +35,39 @@ pub fn Memory.at(self, from: Size, to: Size) -> edit [u8] {
   @bytes[@lent_offset(from)..@lent_offset(to)]
 }
 
-// A claim can't name a place function, so Region's claims name this to rule out a call of `at`.
+// Calls `work` with the bytes of the positions from..to, and with all of the others to read.
+pub inline fn Memory.edit_at<R: Any + Owned, E>(
+  edit self,
+  from: Size,
+  to: Size,
+  work: fn(edit [u8], Surroundings) -> R fails E,
+) -> R fails E {
+  start = @lent_offset(from)
+  end = @lent_offset(to)
+  page_size = @page_size
+  @bytes.edit_split(start, (below, edit rest) => {
+    rest.edit_split(end - start, (edit middle, above) => {
+      work(edit middle, Surroundings { below, above, from, to, page_size })
+    })
+  })
+}
+
+// The bytes on either side of the positions from..to.
+pub type Surroundings { below: [u8], above: [u8], from: Size, to: Size, page_size: Size }
+
+// Returns the bytes of the positions from..to, or none unless all of them are on one side.
+pub fn Surroundings.at(self, from: Size, to: Size) -> [u8]? {
+  if to <= @from {
+    @below[from * @page_size..to * @page_size]
+  } else if from >= @to {
+    @above[(from - @to) * @page_size..(to - @to) * @page_size]
+  } else {
+    none
+  }
+}
+
+// A claim can't name a place function, so Region's claims name this to rule out a call of `at`
+// or `edit_at`.
 fn Memory.lent_offset(self, position: Size) -> Size { position * @page_size }
 
 pub fn Memory.copy_page(edit self, from: Size, to: Size) {

@@ -14,14 +14,16 @@ fn panic_of(calls: concurrent fn()) -> Text? {
   none
 }
 
-type Call = release | buffer | step | step_all
+type Call = release | buffer | step | step_all | write | read
 
 // Gives another region's span to one of the calls that take a span.
-fn mix_up(edit region: Region, take span: Span, call: Call) -> never {
+fn mix_up(edit region: Region, own: Span, take span: Span, call: Call) -> never {
   match call {
     :release => region.release(span)
     :buffer => _ = region.buffer(span)
     :step => _ = region.step(span, 1)
+    :write => _ = region.edit_buffer(span, (_, _) => panic("the bytes were lent"))
+    :read => _ = region.edit_buffer(own, (_, others) => others.buffer(span) is none)
     :step_all => {
       spans: List<Span> = [span]
       _ = region.step_all(spans, each(0, 1))
@@ -37,8 +39,8 @@ test "another region's span isn't taken for one that it only overlaps" {
   call = each(Call.all)
   message = panic_of(() => {
     var region = small_region(4, 4), other = small_region(start, pages)
-    _own = region.begin_clearing(4)
-    mix_up(edit region, other.begin_clearing(pages), call)
+    own = region.begin_clearing(4)
+    mix_up(edit region, own, other.begin_clearing(pages), call)
   })
 
   expect message == "the span is from another region"
@@ -49,8 +51,8 @@ test "another region's span isn't taken for one whose protection differs" {
   call = each(Call.all)
   message = panic_of(() => {
     var region = small_region(0, 1), other = small_region(0, 1)
-    _own = region.begin_clearing(1, is_protected: is_protected)
-    mix_up(edit region, other.begin_clearing(1, is_protected: not is_protected), call)
+    own = region.begin_clearing(1, is_protected: is_protected)
+    mix_up(edit region, own, other.begin_clearing(1, is_protected: not is_protected), call)
   })
 
   expect message == "the span is from another region"

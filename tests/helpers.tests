@@ -94,3 +94,12 @@ pub fn write(edit region: Region, page: Handle, contents: [u8]) {
 pub fn read_page(region: Region, page: Handle) -> [u8] {
   region.bytes(page) else panic("the page has been freed")
 }
+
+pub fn draw(edit region: Region, span: Span, byte: u8) {
+  edit buffer = region.buffer(span) else panic("the span is clear")
+  buffer.fill(byte)
+}
+
+pub fn read_buffer(region: Region, span: Span) -> [u8] {
+  region.buffer(span) else panic("the span is clear")
+}

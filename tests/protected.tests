@@ -1,8 +1,8 @@
 import random
 import video_reserve { Handle, JointProgress, Layout, Region, Span }
 import ./helpers {
-  ask_for_pool, ask_for_span, fill, granted, label, lent_region, position_of, read_page,
-  release_all, small_region, starts, write,
+  ask_for_pool, ask_for_span, draw, fill, granted, label, lent_region, position_of, read_buffer,
+  read_page, release_all, small_region, starts, write,
 }
 
 // Returns a region of 12 pages whose reserve is positions 4 to 11. All are free, and hold 9s.
@@ -17,15 +17,6 @@ fn used_region() -> Region {
 }
 
 fn run(count: Size, byte: u8) -> List<u8> { List.filled(count, byte) }
-
-fn draw(edit region: Region, span: Span, byte: u8) {
-  edit buffer = region.buffer(span) else panic("the span is clear")
-  buffer.fill(byte)
-}
-
-fn read_buffer(region: Region, span: Span) -> [u8] {
-  region.buffer(span) else panic("the span is clear")
-}
 
 // Allocates every page that's available, and returns their bytes in order of position.
 fn read_new_pages(edit region: Region) -> List<u8> {
