@@ -91,3 +91,24 @@ refused "$pool; pool.truncate(1); $release" 'must be finished'
 refused "$pool; for kept in take pool { if kept.start == 1 { region.release(kept) } }" 'must be finished'
 refused "$pool; for kept in take pool { region.release(kept); break }" 'must be finished'
 refused "$pool; region.free(page); $release" 'without finishing the value in `pool`'
+
+# While one buffer is written, nothing else can be changed, and no bytes on loan can be kept.
+lending() {
+  echo "$pool; var kept: [u8] = []
+  _ = region.edit_buffer(pool[0], (edit frame, others) => { $1 })
+  for held in take pool { region.release(held) }
+  if kept.has(7) { panic(\"the bytes were kept\") }"
+}
+
+check "$(lending 'if others.bytes(page) is some(bytes) { frame.copy_from(bytes) }')"
+for source in 'others.bytes(page)' 'others.buffer(pool[1])'; do
+  refused "$(lending "if edit $source is some(bytes) { bytes.fill(1) }")" 'not-a-place'
+  refused "$(lending "if $source is some(bytes) { kept = bytes }")" 'borrow-escapes'
+  refused "$(lending "$source")" 'a type that is Owned'
+done
+
+refused "$(lending 'kept = frame')" 'borrow-escapes'
+refused "$(lending 'others')" 'a type that is Owned'
+refused "$(lending 'others.memory.at(0, 1) is none')" 'private-field'
+refused "$(lending 'region.buffer(pool[0]) is none')" 'edit-overlap'
+refused "$(lending 'region.step(pool[1], 1)')" 'edit-overlap'

@@ -57,6 +57,7 @@ fn watch(edit session: Session, edit owners: Owners, edit rng: Rng, action: Acti
   check_places(session, owners, action, outcome, after)
   scribble(edit session, edit owners, edit rng, rng.below(after.size))
   draw_in_new_buffers(edit session, edit owners, edit rng)
+  if session.spans.size > 0 { redraw_from_others(edit session, edit owners, edit rng) }
   check_contents(session, owners)
 }
 
@@ -153,6 +154,30 @@ fn draw_in_new_buffers(edit session: Session, edit owners: Owners, edit rng: Rng
     buffer.copy_from(picture)
     owners.pictures[span.start] = picture
   }
+}
+
+// Draws on one buffer, and meanwhile reads every page and span, including those that it's refused.
+fn redraw_from_others(edit session: Session, edit owners: Owners, edit rng: Rng) {
+  target = session.spans[rng.below(session.spans.size)]
+  picture = rng.bytes(target.pages * session.region.layout.page_size)
+  positions = session.positions()
+  drawn = session.region.edit_buffer(target, (edit frame, others) => {
+    expect frame == owners.pictures[target.start]
+    frame.copy_from(picture)
+    for page, handle in session.handles {
+      expect (others.bytes(handle) is none) == (positions[page] is none)
+      if others.bytes(handle) is some(bytes) { expect bytes == owners.contents[page] }
+    }
+
+    for span in session.spans {
+      is_readable = span.start != target.start and owners.pictures.has(span.start)
+      expect (others.buffer(span) is not none) == is_readable
+      if others.buffer(span) is some(bytes) { expect bytes == owners.pictures[span.start] }
+    }
+  })
+
+  expect (drawn is not none) == owners.pictures.has(target.start)
+  if drawn is not none { owners.pictures[target.start] = picture }
 }
 
 test "no call harms a page or a buffer, and every span clears once its pins end" (seed: u32) {
