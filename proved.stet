@@ -1,5 +1,6 @@
 // The rules of NOTES.md, proved of the calls that a user makes. This file has no "pub module" line,
 // so users can't import it.
+import ./core/memory { Memory }
 import ./core/occupancy
 import ./core/page_table
 import ./video_reserve { Budget, Count, Handle, Layout, Pin, PoolSize, Region, Span }
@@ -34,6 +35,14 @@ pub fn has_buffer(region: Region, span: Span) -> Bool {
   claim region.holds(span)
 
   region.buffer(span) is not none
+}
+
+// So do `edit_buffer`, and the `buffer` of the others that it lends.
+pub fn has_buffers(edit region: Region, target: Span, source: Span) -> Bool? {
+  claim (old region).holds(target)
+  claim if result is not none { (old region).holds(source) }
+
+  region.edit_buffer(target, (_, others) => others.buffer(source) is not none)
 }
 
 // Two pages are never at one position.
@@ -113,6 +122,100 @@ pub fn write_buffer(edit region: Region, span: Span, contents: [u8]) {
   }
 }
 
+// Copies of the bytes that `edit_buffer` lent.
+pub data Lent { target: List<u8>, source: List<u8>?, page: List<u8>? }
+
+// `edit_buffer` lends just what `buffer` and `bytes` would, whatever has been drawn meanwhile. But
+// it never lends the target as one of the others.
+pub fn look_while_writing(
+  edit region: Region,
+  target: Span,
+  source: Span,
+  page: Handle,
+  picture: [u8],
+) -> Lent? {
+  proved require region.holds(target) and region.holds(source)
+
+  spec before = old region
+
+  claim (result is not none) == before.is_clear(target)
+  claim if result is some(lent) {
+    before.buffer(target) is some(bytes) and lent.target == bytes
+  }
+
+  claim if result is some(lent) {
+    if source.start != target.start and before.buffer(source) is some(bytes) {
+      lent.source is some(seen) and seen == bytes
+    } else {
+      lent.source is none
+    }
+  }
+
+  claim if result is some(lent) {
+    if before.bytes(page) is some(bytes) {
+      lent.page is some(seen) and seen == bytes
+    } else {
+      lent.page is none
+    }
+  }
+
+  claim never panics
+
+  region.edit_buffer(target, (edit frame, others) => {
+    first_seen = copy frame
+    if frame.size == picture.size { frame.copy_from(picture) }
+    Lent { target: first_seen, source: copy others.buffer(source), page: copy others.bytes(page) }
+  })
+}
+
+// Writing to a buffer while reading any others changes no page and no other buffer. Nothing is
+// copied, in the region or on the heap.
+pub fn write_while_reading(
+  edit region: Region,
+  target: Span,
+  sources: [Span],
+  pages: [Handle],
+  picture: [u8],
+) {
+  proved require region.holds(target) and every source in sources { region.holds(source) }
+
+  spec before = old region
+
+  claim if before.is_clear(target) and picture.size == target.pages * before.layout.page_size {
+    region.buffer(target) is some(bytes) and bytes == picture
+  }
+
+  // Only a span that's clear is written to, and no byte outside it changes.
+  claim every at: Int {
+    (before.is_clear(target) and target.start <= at < target.start + target.pages)
+      or region.contents(at) == before.contents(at)
+  }
+
+  claim every page: Handle { region.has_same_bytes(before, page) }
+  claim every other: Span {
+    if before.holds(other) and other.start != target.start { region.has_same_buffer(before, other) }
+  } by {
+    spans_are_apart(before, target, other)
+  }
+
+  claim region.has_same_records(before)
+  claim never panics
+  claim never allocates
+  claim Memory.copy_page never called and Memory.swap_pages never called
+  claim Memory.wipe never called
+
+  proof buffer_is_contents(region, target)
+  _ = region.edit_buffer(target, (edit frame, others) => {
+    for source in sources { _ = others.buffer(source) }
+    for page in pages { _ = others.bytes(page) }
+    if frame.size == picture.size { frame.copy_from(picture) }
+  })
+
+  prove every at: Int {
+    target.start <= at < target.start + target.pages or region.contents(at) == before.contents(at)
+  }
+}
+
 // Whatever is drawn on a protected span, no trace of it is left anywhere after the release. Every
 // position is either all zeros, or has what it had before the drawing.
 pub fn draw_and_release(edit region: Region, take span: Span, picture: [u8]) {
@@ -142,13 +245,19 @@ pub fn draw_in_any_region(
   pages: Count,
   alignment: Count,
   picture: [u8],
+  reads_others: Bool,
 ) {
   claim every at: Int {
     region.contents(at) == (old region).contents(at) or region.will_wipe(at)
   }
 
   span = maker.begin_clearing(pages, alignment, is_protected: true)
-  if edit region.buffer(span) is some(bytes) { bytes.copy_from(picture) }
+  if reads_others {
+    _ = region.edit_buffer(span, (edit bytes, _) => bytes.copy_from(picture))
+  } else if edit region.buffer(span) is some(bytes) {
+    bytes.copy_from(picture)
+  }
+
   maker.release(span)
 }
 
@@ -187,6 +296,7 @@ pub type Call =
   | begin_clearing(Count, Count, Bool)
   | step(Size, Budget)
   | write_buffer(Size, List<u8>)
+  | write_while_reading(Size, List<Handle>, List<u8>)
   | release(Size)
   | begin_pool(Count, PoolSize, PoolSize, Count, Bool)
   | step_all(Size, Budget)
@@ -296,7 +406,7 @@ spec fn Call.touches(self, page: Handle) -> Bool {
 spec fn Call.touches_buffer(self, start: Size) -> Bool {
   match self {
     :release(released) => released == start
-    :write_buffer(written, _) => written == start
+    :write_buffer(written, _) | :write_while_reading(written, _, _) => written == start
     else => false
   }
 }
@@ -362,6 +472,9 @@ fn Session.perform(edit self, call: Call) {
     }
     :write_buffer(start, bytes) => if @find_span(start) is some(index) {
       write_buffer(edit @region, @spans[index], bytes)
+    }
+    :write_while_reading(start, pages, bytes) => if @find_span(start) is some(index) {
+      write_while_reading(edit @region, @spans[index], @spans, pages, bytes)
     }
     :release(start) => if @find_span(start) is some(index) { @region.release(@spans.remove(index)) }
     :begin_pool(pages, fewest, most, alignment, is_protected) => if fewest <= most {
