@@ -146,6 +146,47 @@ fn main() {
   pool's buffers is wiped at its own release, and the gaps between them never are.
 - **Protection ends with the release.** A later span in the same place has to ask again.
 
+## Decoding a frame from others
+`edit_buffer` lends your closure one buffer to write, and the region's other buffers and pages to
+read. These are the bytes themselves, so reaching them takes no longer if they're large.
+
+```stet
+import tv/video_reserve { Layout, Region, Span }
+
+// Draws the frame halfway between two others. Returns false unless all three are clear.
+fn decode(edit region: Region, target: Span, earlier: Span, later: Span) -> Bool {
+  region.edit_buffer(target, (edit frame, others) => {
+    past = others.buffer(earlier) else return false
+    future = others.buffer(later) else return false
+    for at in 0..frame.size { frame[at] = u8((Int(past[at]) + future[at]) / 2) }
+    true
+  }) else false
+}
+
+fn main() {
+  var region = Region.new(Layout { pages: 512, reserve_start: 0, reserve_pages: 512 })
+  pool = region.begin_pool(100, fewest: 3, most: 3, is_protected: true)
+  if edit region.buffer(pool[0]) is some(frame) { frame.fill(10) }
+  if edit region.buffer(pool[2]) is some(frame) { frame.fill(30) }
+
+  if decode(edit region, pool[1], pool[0], pool[2]) and region.buffer(pool[1]) is some(frame) {
+    Console.print("the new frame starts with {frame[0]}")
+  }
+
+  for span in take pool { region.release(span) }
+}
+```
+
+- **`edit_buffer` returns what your closure does,** or none, without calling it, if the span isn't
+  clear. If the closure fails, so does the call, and what it had written stays.
+- **`others.buffer(span)` and `others.bytes(handle)` read as many as you like,** of any size. They
+  return none for a span that isn't clear, the span that's being written, or a page that's been
+  freed. So ask for all that you need before you start to write.
+- **Everything else stays as it is.** A program doesn't compile if its closure changes the others,
+  uses the region itself, or keeps any of the bytes on loan.
+- **Protection doesn't follow the bytes.** If you decode a protected frame into an unprotected
+  buffer, no release wipes the result. `span.is_protected` says which kind you have.
+
 ## The calls
 Positions, sizes, alignments and budgets are all in pages, and positions count from the start of the
 region. So does alignment: the region is on the heap, and a buffer's address needn't be a multiple
@@ -165,6 +206,7 @@ even of the page size. A call that's refused fails with a `Refusal`, and changes
 | `begin_pool(pages, fewest, most, alignment, is_protected)` | Chooses several equal spans at once, and closes them | 0 |
 | `step_all(spans, budget)` | Steps over several spans, and also says how many are ready | `budget` |
 | `buffer(span)` | Returns the span's bytes, once it's clear | 0 |
+| `edit_buffer(span, work)` | Lends `work` those bytes to write, and the other buffers and pages to read | 0 |
 | `release(span)` | Lends the span again, whether or not it was cleared, and wipes it if it's protected | 0 |
 | `available()` | Says how many more movable pages can be allocated | 0 |
 
@@ -193,9 +235,15 @@ writes and on any sequence of calls.
 - **No memory has two owners.** A write to a page or a buffer changes no other page or buffer, and
   no call changes a buffer that's still held. You can have a span's buffer as soon as its last
   borrower has left, and no sooner.
+- **Writing one buffer while you read others changes no other buffer or page, and copies none.** You
+  get just the bytes that `buffer` and `bytes` would give, but never the written buffer as one of
+  the others. That's proved of closures that read any spans and pages, and write any picture. It's
+  the compiler that keeps your own closure to what it's lent.
 - **A protected buffer is all zeros once it's released,** whatever was drawn on it. If the span
   wasn't clear yet, its borrowers keep their bytes and the rest of it is wiped. That covers the
   buffer itself, and not a copy that you made. That the region makes no copy is only tested.
+- **A drawing through a protected span lands only where a release will wipe it,** even if you name
+  the wrong region.
 - **Only what you asked to protect is wiped.** Protection lasts from your request to the release,
   for a span or for each buffer of a pool. A release changes no byte outside its span, and none at
   all if that isn't protected. Asking for a movable page, a span or a pool changes no byte either.
@@ -223,16 +271,18 @@ writes and on any sequence of calls.
   to change only the right bytes, but not to do it with the least work.
 - **A call is refused only for cause:** too little room, no place for it, a pin, or a freed handle.
   It then changes nothing. A movable page is refused when `available()` is 0, and never otherwise.
-- **A span or a pin has to match the region's records exactly,** or the call panics.
+- **A span or a pin has to match the region's records exactly,** or the call panics. That includes a
+  span's protection. That the panic comes before any bytes change isn't proved.
 - **Otherwise every call ends and none panics,** short of 2^63 allocations or 2^56 pins on one page.
 - Only `Region.new`, `begin_clearing` and `begin_pool` ask the heap for memory.
 
 These rules hold for protected spans just as for the rest.
 
-The proofs stop at the region's edge. They suppose that each handle, pin and span is used with the
-region that made it. They don't cover running out of heap, so a layout that's too large for the
-machine panics. A negative budget, a size or an alignment below 1, or a pool that doesn't have
-1 <= `fewest` <= `most` <= 64, is checked at run time, and panics.
+The proofs stop at the region's edge. Unless they're about a mix-up, they suppose that each handle,
+pin and span is used with the region that made it. They don't cover what your closure does, or
+running out of heap, so a layout that's too large for the machine panics. A negative budget, a size
+or an alignment below 1, or a pool that doesn't have 1 <= `fewest` <= `most` <= 64, is checked at
+run time, and panics.
 
 These are only tested:
 - Which free position a page gets, which of a span's borrowers leaves first, and which page is sent
@@ -246,11 +296,13 @@ These are only tested:
 - That wiping and releasing a 4K frame takes less than 16 ms and adds no resident memory, whichever
   bytes were drawn. [test/wipe_deadline.sh](test/wipe_deadline.sh) checks 27 drawings, with and
   without huge pages, while two other cores are busy.
+- That reaching two 4K frames by `edit_buffer` takes less than 1 ms, which
+  [test/reference_deadline.sh](test/reference_deadline.sh) checks.
 - That no call copies a protected frame to some other position before it's wiped.
 - The default page size, that protection is off by default, and some of the failures' messages.
 - That the compiler refuses to copy or forge a pin, a span or a region, or to drop a pin, a span or
   a pool. The proof about sequences of calls relies on that, and [test/misuse.sh](test/misuse.sh)
-  checks it.
+  checks it. That also tries to change or keep what `edit_buffer` lends.
 - That the examples above run, which [test/readme.sh](test/readme.sh) checks.
 
 The tests also compare random sessions with a plain version of the allocator, watch others for harm

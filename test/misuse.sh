@@ -112,3 +112,6 @@ refused "$(lending 'others')" 'a type that is Owned'
 refused "$(lending 'others.memory.at(0, 1) is none')" 'private-field'
 refused "$(lending 'region.buffer(pool[0]) is none')" 'edit-overlap'
 refused "$(lending 'region.step(pool[1], 1)')" 'edit-overlap'
+
+# A caller can't overlook that nothing was written.
+refused "$pool; region.edit_buffer(pool[0], (edit frame, _) => frame.fill(1)); $release" "isn't used"

@@ -28,3 +28,5 @@ prints 3 '1 of 4 frames are ready
 4 of 4 frames are ready'
 
 prints 4 'the poster starts with 0'
+
+prints 5 'the new frame starts with 20'
