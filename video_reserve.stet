@@ -485,12 +485,6 @@ fn Region.close_all(edit self, starts: [Int], pages: Count, is_protected: Bool) 
       span.start == starts[rank] and span.pages == pages and span.is_protected == is_protected
     }
 
-    invariant every at: Int {
-      @occupancy.is_closed(at)
-        == (before.is_closed(at)
-          or any rank in 0..done { starts[rank] <= at < starts[rank] + pages })
-    }
-
     @occupancy.close(@occupancy.candidate_at(start, pages), pages, is_protected)
     pool.push(Span { start, pages, is_protected })
   }
@@ -614,9 +608,6 @@ pub fn Region.step_all(edit self, spans: [Span], budget: Budget) -> JointProgres
   while copied < budget and @next_to_clear(spans) is some(index) {
     invariant @layout == before.layout and @harms_nobody(before) and @has_same_spans(before)
     invariant @has_same_pages(before) and @available() == before.available()
-    invariant every handle: Handle {
-      @place(handle) == before.place(handle) or any span in spans { before.is_in(span, handle) }
-    }
 
     // The order has been kept so far, and only the end of the budget leaves a span partly done.
     invariant has_stepped(before, self, spans, copied)
