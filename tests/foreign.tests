@@ -1,18 +1,9 @@
 // Using a pin or a span with another region is the caller's mistake. A region can't notice one that
-// matches its own in every field, but it has to panic at any other.
-import runtime
-import sim
-import tasks
+// matches its own in every field, but it has to panic at any other. Each test has a panic of its
+// own for a mix-up that isn't noticed, since giving back what it holds could then cause the
+// expected one.
 import video_reserve { Region, Span }
-import ./helpers { granted, read_page, small_region }
-
-// Returns the message of the panic that the calls end in. Each test has a panic of its own for a
-// mix-up that isn't noticed, since giving back what it holds could then cause the expected one.
-fn panic_of(calls: concurrent fn()) -> Text? {
-  sim.allow_panics(1)
-  tasks.isolated(() => calls()) catch tasks.StopReport(_) { return runtime.last_stop()?.message }
-  none
-}
+import ./helpers { granted, panic_of, read_page, small_region }
 
 type Call = release | buffer | step | step_all | write | read
 

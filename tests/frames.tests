@@ -1,18 +1,7 @@
 // Random sessions have short spans. These are as long as real frames, and cross many words of a bit
 // tree. A 4K frame has 6,075 pages.
 import video_reserve { Handle, Pin, Region }
-import ./helpers { granted, position_of, small_region }
-
-// Allocates every page that's available, and returns where each one went.
-fn allocate_rest(edit region: Region) -> List<Int> {
-  var positions = List<Int>()
-  while region.available() > 0 {
-    page = granted(() => region.allocate_movable())
-    positions.push(position_of(region, page))
-  }
-
-  positions
-}
+import ./helpers { granted, next_positions, position_of, small_region }
 
 // Returns the positions in from..to, in the order that the reserve lends them.
 fn descending(from: Size, to: Size) -> List<Int> { List.filled_by(to - from, k => to - 1 - k) }
@@ -26,10 +15,10 @@ test "a long span takes no new borrower, at any of its positions" {
   expect span.start == pages
 
   expect region.free(borrowers[2 * pages - 1]) succeeds
-  expect allocate_rest(edit region) == [0]
+  expect next_positions(edit region) == [0]
 
   for page in borrowers[pages..2 * pages - 1] { expect region.free(page) succeeds }
-  expect allocate_rest(edit region) == descending(1, pages)
+  expect next_positions(edit region) == descending(1, pages)
   expect region.buffer(span) is not none
   region.release(span)
 }
@@ -39,9 +28,9 @@ test "all of a long span is lent again after its release" {
   ordinary = each(0, 37)
   var region = small_region(ordinary, pages)
   span = region.begin_clearing(pages)
-  expect allocate_rest(edit region).size == ordinary
+  expect next_positions(edit region).size == ordinary
   region.release(span)
-  expect allocate_rest(edit region) == descending(ordinary, ordinary + pages)
+  expect next_positions(edit region) == descending(ordinary, ordinary + pages)
 }
 
 test "a long span that's called off is lent again around its borrowers" {
@@ -60,7 +49,7 @@ test "a long span that's called off is lent again around its borrowers" {
 
   span = granted(() => region.begin_clearing(pages))
   region.release(span)
-  lent = allocate_rest(edit region)[pages..]
+  lent = next_positions(edit region)[pages..]
   expect lent == descending(pages, 2 * pages).filter(position => position % 7 != 0)
   for pin in take pins { region.unpin(pin) }
 }

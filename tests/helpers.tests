@@ -1,3 +1,6 @@
+import runtime
+import sim
+import tasks
 import video_reserve { Handle, Layout, Region, Span }
 
 // Returns a region of four-byte pages, whose reserve comes after its ordinary pages.
@@ -10,12 +13,22 @@ pub fn small_region(ordinary: Size, reserved: Size) -> Region {
   })
 }
 
+// Allocates every movable page that's available, and returns them in the order they were given.
+pub fn allocate_rest(edit region: Region) -> List<Handle> {
+  var pages = List<Handle>()
+  while region.available() > 0 { pages.push(granted(() => region.allocate_movable())) }
+  pages
+}
+
+// Does the same, and returns where each page went.
+pub fn next_positions(edit region: Region) -> List<Int> {
+  allocate_rest(edit region).map(page => Int(position_of(region, page)))
+}
+
 // Fills the region with movable pages, and returns their handles by position. Each page holds its
 // position, as label writes it.
 pub fn fill(edit region: Region) -> List<Handle> {
-  var pages = List<Handle>()
-  while region.available() > 0 { pages.push(region.allocate_movable()) }
-  pages.sort_by(page => position_of(region, page))
+  pages = allocate_rest(edit region).sorted_by(page => position_of(region, page))
   for page in pages { write(edit region, page, label(position_of(region, page))) }
   pages
 }
@@ -30,6 +43,18 @@ pub fn lent_region(ordinary: Size, picture: Str) -> (Region, List<Handle>) {
   }
 
   (region, pages)
+}
+
+// Expects the pages that `fill` put at these positions to have their labels, wherever they are now.
+pub fn expect_intact(region: Region, pages: [Handle], positions: [Int]) {
+  for position in positions { expect read_page(region, pages[position]) == label(position) }
+}
+
+// Returns the message of the panic that the calls end in, or none if they return.
+pub fn panic_of(calls: concurrent fn()) -> Text? {
+  sim.allow_panics(1)
+  tasks.isolated(() => calls()) catch tasks.StopReport(_) { return runtime.last_stop()?.message }
+  none
 }
 
 // Makes calls that the test expects to be granted. A refusal fails the test there and then, so it

@@ -1,17 +1,13 @@
-import video_reserve { Handle, JointProgress, Region, Span, Status }
-import ./helpers { granted, label, lent_region, position_of, read_page, release_all, starts }
+import video_reserve { JointProgress, Span, Status }
+import ./helpers { expect_intact, granted, lent_region, position_of, release_all, starts }
 
 fn report(copied: Size, remaining: Size, ready: Size, status: Status) -> JointProgress {
   JointProgress { copied, remaining, ready, status }
 }
 
-// Expects each borrower in the picture of a reserve that starts at 12 to have its first bytes.
-fn expect_intact(region: Region, pages: [Handle], picture: Str) {
-  for offset, cell in picture.bytes {
-    if cell == 'o' {
-      expect read_page(region, pages[12 + offset]) == label(12 + offset)
-    }
-  }
+// Returns where the borrowers are in the picture of a reserve that starts at 12.
+fn borrowers_in(picture: Str) -> List<Int> {
+  List.filled_by(picture.size, offset => 12 + offset).filter(at => picture[at - 12] == 'o')
 }
 
 test "a pool takes fewer copies than spans that are chosen one by one" {
@@ -20,7 +16,7 @@ test "a pool takes fewer copies than spans that are chosen one by one" {
   pool = region.begin_pool(3, 2, 2)
   expect starts(pool) == [14, 17]
   expect region.step_all(pool, 9) == report(1, 0, 2, :cleared)
-  expect_intact(region, pages, picture)
+  expect_intact(region, pages, borrowers_in(picture))
   release_all(edit region, pool)
 
   var (other, _) = lent_region(12, picture)
@@ -41,7 +37,7 @@ test "the lowest of the cheapest pools is chosen, and its gap stays lent" {
   first = granted(() => region.pin(pages[16]))
   second = granted(() => region.pin(pages[16]))
   expect first.position == 16 and second.position == 16
-  expect_intact(region, pages, picture)
+  expect_intact(region, pages, borrowers_in(picture))
   region.unpin(first)
   region.unpin(second)
   release_all(edit region, pool)
@@ -67,7 +63,7 @@ test "spans clear by fewest borrowers, and a pinned one last, whatever the order
   expect region.step_all(pool, 9) == report(1, 1, 2, :blocked(pages[16]))
   region.unpin(pin)
   expect region.step_all(pool, 9) == report(1, 0, 3, :cleared)
-  expect_intact(region, pages, picture)
+  expect_intact(region, pages, borrowers_in(picture))
   release_all(edit region, pool)
 }
 
@@ -86,7 +82,7 @@ test "a pool's buffers mix with other spans, and are drawn on and released one b
   expect region.available() == 11
   expect region.step_all(spans, 9) == report(0, 0, 2, :cleared)
   expect region.buffer(spans[0]) == "first frame!".bytes
-  expect_intact(region, pages, picture)
+  expect_intact(region, pages, borrowers_in(picture))
   release_all(edit region, spans)
 }
 

@@ -1,5 +1,5 @@
 import video_reserve { BadLayout, Layout, Refusal, Region }
-import ./helpers { fill, label, position_of, read_page, small_region }
+import ./helpers { expect_intact, fill, next_positions, small_region }
 
 fn layout(page_size: Int, pages: Int, reserve_start: Int, reserve_pages: Int) -> Layout {
   Layout { page_size, pages, reserve_start, reserve_pages }
@@ -36,19 +36,14 @@ test "a region may be empty, have no reserve, or be all reserve" {
 }
 
 test "the reserve is lent last, and from its end" {
-  var region = Region.new(layout(4, 6, 1, 3)), positions = List<Int>()
-  for _ in 0..6 {
-    page = region.allocate_movable()
-    positions.push(position_of(region, page))
-  }
-
-  expect positions == [0, 4, 5, 3, 2, 1]
+  var region = Region.new(layout(4, 6, 1, 3))
+  expect next_positions(edit region) == [0, 4, 5, 3, 2, 1]
 }
 
 test "each page has bytes of its own" {
   var region = small_region(2, 3)
   pages = fill(edit region)
-  for position, page in pages { expect read_page(region, page) == label(position) }
+  expect_intact(region, pages, [0, 1, 2, 3, 4])
 }
 
 test "a freed page's handle doesn't reach the page that takes its place" {

@@ -1,14 +1,10 @@
 // The menus go on pinning pages while a span is being cleared.
 import video_reserve { Handle, Pin, Progress, Region }
-import ./helpers { ask_for_pin, fill, granted, label, lent_region, read_page, small_region }
+import ./helpers { ask_for_pin, expect_intact, fill, granted, lent_region, small_region }
 
 // Asks for a pin, and carries on without one if the page is pinned in a span.
 fn pin_if_allowed(edit region: Region, page: Handle) -> Pin? {
   granted(() => some(region.pin(page)) catch :pinned { none })
-}
-
-fn expect_intact(region: Region, pages: [Handle], positions: [Int]) {
-  for position in positions { expect read_page(region, pages[position]) == label(position) }
 }
 
 test "pins that overlap on one page don't keep its span from clearing" {

@@ -1,6 +1,6 @@
 import video_reserve { Handle, Progress, Region }
 import ./helpers {
-  ask_for_long_term_pin, ask_for_pin, fill, granted, label, lent_region, read_page, small_region,
+  ask_for_long_term_pin, ask_for_pin, expect_intact, fill, granted, lent_region, small_region,
 }
 
 test "a pinned page can't be freed until its last pin has ended" {
@@ -44,7 +44,7 @@ test "a short pin leaves a borrower in the reserve, and a long-term one moves it
   region.unpin(short)
   long = region.pin_long_term(pages[2])
   expect long.position == 0 and region.position(pages[2]) == 0
-  expect read_page(region, pages[2]) == label(2)
+  expect_intact(region, pages, [2])
   region.unpin(long)
 }
 
@@ -56,7 +56,7 @@ test "a long-term pin sends another page into the reserve, even if nothing is fr
   pin = region.pin_long_term(pages[2])
   expect pin.position == 0
   expect region.position(pages[0]) == if has_free_page { 1 } else { 2 }
-  expect read_page(region, pages[0]) == label(0) and read_page(region, pages[2]) == label(2)
+  expect_intact(region, pages, [0, 2])
   region.unpin(pin)
 }
 
@@ -86,6 +86,6 @@ test "a pin that's given back on a refusal's path blocks no span" {
   expect pin_both(edit region, pages[7], pages[0]) fails :already_freed
   span = region.begin_clearing(4)
   expect region.step(span, 4) == Progress { copied: 4, remaining: 0, status: :cleared }
-  for position in 4..8 { expect read_page(region, pages[position]) == label(position) }
+  expect_intact(region, pages, [4, 5, 6, 7])
   region.release(span)
 }

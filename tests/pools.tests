@@ -1,6 +1,4 @@
-import sim
-import tasks
-import ./helpers { ask_for_pool, ask_for_span, granted, lent_region, release_all, starts }
+import ./helpers { ask_for_pool, ask_for_span, granted, lent_region, panic_of, release_all, starts }
 
 test "a pool fits where spans that are chosen one by one don't" {
   var (region, _) = lent_region(12, "o.......")
@@ -62,9 +60,10 @@ test "a request that makes no sense is the caller's mistake" {
   (pages, fewest, most, alignment) =
     each((0, 1, 1, 1), (1, 0, 1, 1), (1, 2, 1, 1), (1, 1, 65, 1), (1, 1, 1, 0))
 
-  sim.allow_panics(1)
-  expect tasks.isolated(() => {
+  message = panic_of(() => {
     var (region, _) = lent_region(4, "....")
     ask_for_pool(edit region, pages, fewest, most, alignment)
-  }) fails tasks.StopReport(_)
+  })
+
+  expect message is not none
 }

@@ -1,8 +1,8 @@
 import random
-import video_reserve { Handle, JointProgress, Layout, Region, Span }
+import video_reserve { JointProgress, Layout, Region, Span }
 import ./helpers {
-  ask_for_pool, ask_for_span, draw, fill, granted, label, lent_region, position_of, read_buffer,
-  read_page, release_all, small_region, starts, write,
+  allocate_rest, ask_for_pool, ask_for_span, draw, expect_intact, fill, granted, label, lent_region,
+  position_of, read_buffer, read_page, release_all, small_region, starts, write,
 }
 
 // Returns a region of 12 pages whose reserve is positions 4 to 11. All are free, and hold 9s.
@@ -20,9 +20,7 @@ fn run(count: Size, byte: u8) -> List<u8> { List.filled(count, byte) }
 
 // Allocates every page that's available, and returns their bytes in order of position.
 fn read_new_pages(edit region: Region) -> List<u8> {
-  var pages = List<Handle>()
-  while region.available() > 0 { pages.push(granted(() => region.allocate_movable())) }
-  pages.sort_by(page => position_of(region, page))
+  pages = allocate_rest(edit region).sorted_by(page => position_of(region, page))
   pages.flat_map(page => copy read_page(region, page))
 }
 
@@ -108,7 +106,7 @@ test "a protected span that's called off is wiped around the borrowers that neve
   expect region.step(span, 1).remaining == 2
   region.release(span)
   region.unpin(pin)
-  for position in [4, 5, 7] { expect read_page(region, pages[position]) == label(position) }
+  expect_intact(region, pages, [4, 5, 7])
   expect read_new_pages(edit region) == label(1) + label(2) + label(3) + run(12, 0)
 }
 

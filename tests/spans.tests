@@ -1,6 +1,7 @@
 import video_reserve { Span }
 import ./helpers {
-  ask_for_span, fill, granted, label, lent_region, position_of, read_page, small_region,
+  ask_for_span, expect_intact, fill, granted, lent_region, next_positions, position_of,
+  small_region,
 }
 
 test "the cheapest span is chosen, aligned from the start of the region" {
@@ -88,7 +89,7 @@ test "the buffer is withheld until the last borrower has left" {
   edit buffer = region.buffer(span) else panic("the span is clear")
   expect buffer.size == 8
   buffer.fill(0xff)
-  for position in [2, 4, 5] { expect read_page(region, pages[position]) == label(position) }
+  expect_intact(region, pages, [2, 4, 5])
   region.unpin(pin)
   region.release(span)
 }
@@ -98,12 +99,6 @@ test "a released span is lent again, around the borrowers that never left" {
   pin = region.pin(pages[4])
   span = granted(() => region.begin_clearing(4))
   region.release(span)
-  var positions = List<Int>()
-  while region.available() > 0 {
-    page = granted(() => region.allocate_movable())
-    positions.push(position_of(region, page))
-  }
-
-  expect positions == [0, 1, 5, 3]
+  expect next_positions(edit region) == [0, 1, 5, 3]
   region.unpin(pin)
 }

@@ -1,5 +1,5 @@
 import video_reserve { Progress }
-import ./helpers { granted, label, lent_region, position_of, read_page }
+import ./helpers { expect_intact, granted, lent_region, position_of }
 
 test "a span clears in steps, and its borrowers keep their contents" {
   var (region, pages) = lent_region(5, "oo.ooo")
@@ -13,7 +13,7 @@ test "a span clears in steps, and its borrowers keep their contents" {
 
   edit buffer = region.buffer(span) else panic("the span is clear")
   buffer.fill(0xff)
-  for position in [5, 6, 8, 9, 10] { expect read_page(region, pages[position]) == label(position) }
+  expect_intact(region, pages, [5, 6, 8, 9, 10])
   region.release(span)
 }
 

@@ -1,4 +1,4 @@
-import ./helpers { fill, label, read_page, small_region }
+import ./helpers { expect_intact, fill, small_region }
 
 test "an unmovable page is refused while only the reserve has room" {
   var region = small_region(2, 5)
@@ -21,7 +21,8 @@ test "a movable page goes into the reserve to make room for an unmovable one" {
   region.free(pages[2])
   unmovable = region.allocate_unmovable()
   expect region.position(unmovable) == 0
-  expect region.position(pages[0]) == 2 and read_page(region, pages[0]) == label(0)
+  expect region.position(pages[0]) == 2
+  expect_intact(region, pages, [0])
 }
 
 test "the caller isn't told to free a page when that wouldn't help" {
