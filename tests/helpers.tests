@@ -45,7 +45,7 @@ pub fn lent_region(ordinary: Size, picture: Str) -> (Region, List<Handle>) {
   (region, pages)
 }
 
-// Expects the pages that `fill` put at these positions to have their labels, wherever they are now.
+// Expects the pages that `fill` put at these positions to keep their labels, wherever they are.
 pub fn expect_intact(region: Region, pages: [Handle], positions: [Int]) {
   for position in positions { expect read_page(region, pages[position]) == label(position) }
 }

@@ -9,14 +9,14 @@ import ./helpers {
 fn used_region() -> Region {
   var region = small_region(4, 8)
   for page in fill(edit region) {
-    write(edit region, page, run(4, 9))
+    write(edit region, page, repeated(4, 9))
     region.free(page)
   }
 
   region
 }
 
-fn run(count: Size, byte: u8) -> List<u8> { List.filled(count, byte) }
+fn repeated(count: Size, byte: u8) -> List<u8> { List.filled(count, byte) }
 
 // Allocates every page that's available, and returns their bytes in order of position.
 fn read_new_pages(edit region: Region) -> List<u8> {
@@ -38,7 +38,7 @@ test "the next pages find zeros where a protected buffer was" {
   expect span.start == 4
   draw(edit region, span, 7)
   region.release(span)
-  expect read_new_pages(edit region) == run(16, 9) + run(16, 0) + run(16, 9)
+  expect read_new_pages(edit region) == repeated(16, 9) + repeated(16, 0) + repeated(16, 9)
 }
 
 test "a span isn't wiped unless it was asked for as protected" {
@@ -47,7 +47,7 @@ test "a span isn't wiped unless it was asked for as protected" {
   expect span.start == 4
   draw(edit region, span, 7)
   region.release(span)
-  expect read_new_pages(edit region) == run(16, 9) + run(16, 7) + run(16, 9)
+  expect read_new_pages(edit region) == repeated(16, 9) + repeated(16, 7) + repeated(16, 9)
 }
 
 test "asking and stepping wipe nothing, and a release wipes even if nothing was drawn" {
@@ -55,9 +55,9 @@ test "asking and stepping wipe nothing, and a release wipes even if nothing was 
   span = region.begin_clearing(3, alignment: 3, is_protected: true)
   expect span.start == 6
   expect region.step(span, 1).status == :cleared
-  expect read_buffer(region, span) == run(12, 9)
+  expect read_buffer(region, span) == repeated(12, 9)
   region.release(span)
-  expect read_new_span(edit region, 8) == run(8, 9) + run(12, 0) + run(12, 9)
+  expect read_new_span(edit region, 8) == repeated(8, 9) + repeated(12, 0) + repeated(12, 9)
 }
 
 test "protection ends with the release" {
@@ -68,13 +68,13 @@ test "protection ends with the release" {
   expect second.start == 4
   draw(edit region, second, 7)
   region.release(second)
-  expect read_new_span(edit region, 8) == run(16, 7) + run(16, 9)
+  expect read_new_span(edit region, 8) == repeated(16, 7) + repeated(16, 9)
 }
 
 test "a protected span and an unprotected one are cleared together, and only one is wiped" {
   var region = small_region(4, 8)
   pages = fill(edit region)
-  for position, page in pages { write(edit region, page, run(4, u8(position + 1))) }
+  for position, page in pages { write(edit region, page, repeated(4, u8(position + 1))) }
   for page in pages[..4] { region.free(page) }
 
   var spans: List<Span> = [region.begin_clearing(2, is_protected: true)]
@@ -87,13 +87,14 @@ test "a protected span and an unprotected one are cleared together, and only one
   for span in take spans { region.release(span) }
 
   for position in 4..12 {
-    expect read_page(region, pages[position]) == run(4, u8(position + 1))
+    expect read_page(region, pages[position]) == repeated(4, u8(position + 1))
   }
 
   expect region.available() == 4
   for (position, byte) in [(7, 88), (6, 88), (5, 0), (4, 0)] {
     page = region.allocate_movable()
-    expect position_of(region, page) == position and read_page(region, page) == run(4, u8(byte))
+    expect position_of(region, page) == position
+      and read_page(region, page) == repeated(4, u8(byte))
   }
 }
 
@@ -107,7 +108,7 @@ test "a protected span that's called off is wiped around the borrowers that neve
   region.release(span)
   region.unpin(pin)
   expect_intact(region, pages, [4, 5, 7])
-  expect read_new_pages(edit region) == label(1) + label(2) + label(3) + run(12, 0)
+  expect read_new_pages(edit region) == label(1) + label(2) + label(3) + repeated(12, 0)
 }
 
 test "each buffer of a protected pool is wiped at its own release, and the gaps never are" {
@@ -117,14 +118,14 @@ test "each buffer of a protected pool is wiped at its own release, and the gaps 
   draw(edit region, pool[0], 1)
   draw(edit region, pool[1], 2)
   region.release(pool.remove(0))
-  expect read_buffer(region, pool[0]) == run(12, 2)
+  expect read_buffer(region, pool[0]) == repeated(12, 2)
 
   span = granted(() => region.begin_clearing(4))
-  expect span.start == 4 and read_buffer(region, span) == run(12, 0) + run(4, 9)
+  expect span.start == 4 and read_buffer(region, span) == repeated(12, 0) + repeated(4, 9)
   draw(edit region, span, 5)
   region.release(span)
   release_all(edit region, pool)
-  expect read_new_span(edit region, 8) == run(16, 5) + run(12, 0) + run(4, 9)
+  expect read_new_span(edit region, 8) == repeated(16, 5) + repeated(12, 0) + repeated(4, 9)
 }
 
 test "a pool isn't wiped unless it was asked for as protected" {
@@ -132,7 +133,7 @@ test "a pool isn't wiped unless it was asked for as protected" {
   pool = region.begin_pool(4, fewest: 2, most: 2)
   for span in pool { draw(edit region, span, 7) }
   release_all(edit region, pool)
-  expect read_new_span(edit region, 8) == run(32, 7)
+  expect read_new_span(edit region, 8) == repeated(32, 7)
 }
 
 test "a protected span or pool that's refused wipes nothing" {
@@ -140,7 +141,7 @@ test "a protected span or pool that's refused wipes nothing" {
   expect ask_for_span(edit region, 9, is_protected: true) fails :no_span
   expect ask_for_pool(edit region, 3, 3, 3, is_protected: true) fails :no_span
   expect region.available() == 12
-  expect read_new_pages(edit region) == run(48, 9)
+  expect read_new_pages(edit region) == repeated(48, 9)
 }
 
 test "a single bit is wiped, wherever it is in a page" {
@@ -150,7 +151,7 @@ test "a single bit is wiped, wherever it is in a page" {
     span = region.begin_clearing(1, is_protected: true)
     if edit region.buffer(span) is some(frame) { frame[at] = u8(1 << (at % 8)) }
     region.release(span)
-    expect read_new_span(edit region, 1) == run(page_size, 0)
+    expect read_new_span(edit region, 1) == repeated(page_size, 0)
   }
 }
 
@@ -159,14 +160,14 @@ test "a few scattered bytes are wiped, and no byte beside the span" (seed: u32) 
   page_size = rng.between(1, 1 << rng.between(1, 13))
   var region = Region.new(Layout { page_size, pages: 5, reserve_start: 1, reserve_pages: 3 })
   neighbors = [region.allocate_unmovable(), region.allocate_unmovable()]
-  for page in neighbors { write(edit region, page, run(page_size, 9)) }
+  for page in neighbors { write(edit region, page, repeated(page_size, 9)) }
 
   span = region.begin_clearing(3, is_protected: true)
   edit frame = region.buffer(span) else panic("the span is clear")
   for _ in 0..rng.below(12) { frame[rng.below(frame.size)] = u8(rng.between(1, 255)) }
   region.release(span)
-  expect read_new_span(edit region, 3) == run(3 * page_size, 0)
-  for page in neighbors { expect read_page(region, page) == run(page_size, 9) }
+  expect read_new_span(edit region, 3) == repeated(3 * page_size, 0)
+  for page in neighbors { expect read_page(region, page) == repeated(page_size, 9) }
 }
 
 test "all of a 4K frame is wiped, and nothing after it" {
