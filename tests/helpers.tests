@@ -13,6 +13,10 @@ pub fn small_region(ordinary: Size, reserved: Size) -> Region {
   })
 }
 
+pub fn two_byte_region(pages: Size, reserve_start: Size, reserve_pages: Size) -> Region {
+  Region.new(Layout { page_size: 2, pages, reserve_start, reserve_pages })
+}
+
 // Allocates every movable page that's available, and returns them in the order they were given.
 pub fn allocate_rest(edit region: Region) -> List<Handle> {
   var pages = List<Handle>()
@@ -50,7 +54,8 @@ pub fn expect_intact(region: Region, pages: [Handle], positions: [Int]) {
   for position in positions { expect read_page(region, pages[position]) == label(position) }
 }
 
-// Returns the message of the panic that the calls end in, or none if they return.
+// Returns the message of the panic that the calls end in, or none if they return. A guard has an
+// empty one.
 pub fn panic_of(calls: concurrent fn()) -> Text? {
   sim.allow_panics(1)
   tasks.isolated(() => calls()) catch tasks.StopReport(_) { return runtime.last_stop()?.message }
@@ -127,4 +132,12 @@ pub fn draw(edit region: Region, span: Span, byte: u8) {
 
 pub fn read_buffer(region: Region, span: Span) -> [u8] {
   region.buffer(span) else panic("the span is clear")
+}
+
+// Takes an unprotected span for long enough to read it.
+pub fn read_new_span(edit region: Region, pages: Int) -> List<u8> {
+  span = granted(() => region.begin_clearing(pages))
+  bytes = copy read_buffer(region, span)
+  region.release(span)
+  bytes
 }

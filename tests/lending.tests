@@ -81,5 +81,13 @@ test "a caller can look up a page's owner by its handle" {
 test "a failure says what's wrong" {
   expect "{Refusal.short_of(1)}" == "the region is 1 page short"
   expect "{Refusal.short_of(3)}" == "the region is 3 pages short"
+  expect "{Refusal.no_ordinary_page}" == "no page outside the reserve can make room"
+  expect "{Refusal.pinned}" == "the page is pinned"
+  expect "{Refusal.no_span}" == "no span of that size and alignment fits in the reserve"
+  expect "{Refusal.already_freed}" == "the page has been freed"
+  expect "{BadLayout.page_size_below_one}" == "a page needs at least one byte"
+  expect "{BadLayout.negative_count}" == "a number of pages can't be negative"
+  expect "{BadLayout.too_large}"
+    == "a region has at most 2^32 pages, and a region or a page at most 2^48 bytes"
   expect "{BadLayout.reserve_outside_region}" == "the reserve has to lie inside the region"
 }

@@ -2,7 +2,8 @@ import random
 import video_reserve { JointProgress, Layout, Region, Span }
 import ./helpers {
   allocate_rest, ask_for_pool, ask_for_span, draw, expect_intact, fill, granted, label, lent_region,
-  position_of, read_buffer, read_page, release_all, small_region, starts, write,
+  position_of, read_buffer, read_new_span, read_page, release_all, small_region, starts,
+  two_byte_region, write,
 }
 
 // Returns a region of 12 pages whose reserve is positions 4 to 11. All are free, and hold 9s.
@@ -22,14 +23,6 @@ fn repeated(count: Size, byte: u8) -> List<u8> { List.filled(count, byte) }
 fn read_new_pages(edit region: Region) -> List<u8> {
   pages = allocate_rest(edit region).sorted_by(page => position_of(region, page))
   pages.flat_map(page => copy read_page(region, page))
-}
-
-// Takes an unprotected span for long enough to read it.
-fn read_new_span(edit region: Region, pages: Int) -> List<u8> {
-  span = granted(() => region.begin_clearing(pages))
-  bytes = copy read_buffer(region, span)
-  region.release(span)
-  bytes
 }
 
 test "the next pages find zeros where a protected buffer was" {
@@ -109,6 +102,26 @@ test "a protected span that's called off is wiped around the borrowers that neve
   region.unpin(pin)
   expect_intact(region, pages, [4, 5, 7])
   expect read_new_pages(edit region) == label(1) + label(2) + label(3) + repeated(12, 0)
+}
+
+test "a protected span that's called off is wiped where a pin moved a borrower out" {
+  var region = two_byte_region(4, 2, 2)
+  pages = allocate_rest(edit region).sorted_by(page => position_of(region, page))
+  for position, page in pages { write(edit region, page, repeated(2, u8(position + 1))) }
+  for page in pages[..2] { region.free(page) }
+  span = region.begin_clearing(2, is_protected: true)
+  pin = granted(() => region.pin(pages[3]))
+  expect span.start == 2 and pin.position == 0
+  region.release(span)
+  region.unpin(pin)
+
+  expect position_of(region, pages[3]) == 0 and read_page(region, pages[3]) == [4, 4]
+  expect position_of(region, pages[2]) == 2 and read_page(region, pages[2]) == [3, 3]
+  for (position, byte) in [(1, 2), (3, 0)] {
+    page = region.allocate_movable()
+    expect position_of(region, page) == position
+    expect read_page(region, page) == repeated(2, u8(byte))
+  }
 }
 
 test "each buffer of a protected pool is wiped at its own release, and the gaps never are" {

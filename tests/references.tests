@@ -1,11 +1,12 @@
 // Writes one buffer while reading others, as a decoder does with its reference frames.
-import video_reserve { Layout, Region, Span }
-import ./helpers { draw, granted, position_of, read_buffer, read_page, release_all, starts, write }
+import video_reserve { JointProgress, Region, Span }
+import ./helpers {
+  draw, granted, position_of, read_buffer, read_new_span, read_page, release_all, starts,
+  two_byte_region, write,
+}
 
 // Returns a region of 12 pages of 2 bytes, whose reserve is positions 4 to 11.
-fn new_region() -> Region {
-  Region.new(Layout { page_size: 2, pages: 12, reserve_start: 4, reserve_pages: 8 })
-}
+fn new_region() -> Region { two_byte_region(12, 4, 8) }
 
 type Copying = done | no_source | no_target
 
@@ -108,6 +109,49 @@ test "one buffer can be read twice at once" {
   }) else panic("the span is clear")
 
   expect read_buffer(region, pool[0]) == [6, 6, 6, 6]
+  release_all(edit region, pool)
+}
+
+test "what's copied from a protected buffer to an unprotected one isn't wiped" {
+  var region = two_byte_region(5, 0, 5)
+  first = region.begin_clearing(2, is_protected: true)
+  second = granted(() => region.begin_clearing(3))
+  expect first.start == 0 and first.is_protected
+  expect second.start == 2 and not second.is_protected
+  draw(edit region, first, 7)
+  draw(edit region, second, 1)
+
+  region.edit_buffer(second, (edit frame, others) => {
+    frame[..4].copy_from(others.buffer(first) else panic("the span is clear"))
+  }) else panic("the span is clear")
+
+  release_all(edit region, [first, second])
+  expect read_new_span(edit region, 5) == [0, 0, 0, 0, 7, 7, 7, 7, 1, 1]
+}
+
+test "a pinned borrower can be read though its span can't, and so can an unmovable page" {
+  var region = two_byte_region(8, 0, 4)
+  unmovable = region.allocate_unmovable()
+  expect position_of(region, unmovable) == 4
+  write(edit region, unmovable, [5, 5])
+  pages = List.filled_by(4, _ => region.allocate_movable())
+  expect pages.map(page => position_of(region, page)) == [5, 6, 7, 3]
+  for page in pages[..3] { region.free(page) }
+  write(edit region, pages[3], [9, 9])
+  pin = region.pin(pages[3])
+  pool = granted(() => region.begin_pool(2, fewest: 2, most: 2))
+  expect starts(pool) == [0, 2]
+
+  region.edit_buffer(pool[0], (edit frame, others) => {
+    expect others.buffer(pool[1]) is none
+    frame[..2].copy_from(others.bytes(pages[3]) else panic("the page is there"))
+    frame[2..].copy_from(others.bytes(unmovable) else panic("the page is there"))
+  }) else panic("the span is clear")
+
+  expect read_buffer(region, pool[0]) == [9, 9, 5, 5]
+  expect region.step_all(pool, 9)
+    == JointProgress { copied: 0, remaining: 1, ready: 1, status: :blocked(pages[3]) }
+  region.unpin(pin)
   release_all(edit region, pool)
 }
 

@@ -1,7 +1,7 @@
 import video_reserve { Span }
 import ./helpers {
-  ask_for_span, expect_intact, fill, granted, lent_region, next_positions, position_of,
-  small_region,
+  ask_for_span, expect_intact, fill, granted, lent_region, next_positions, panic_of, position_of,
+  small_region, two_byte_region,
 }
 
 test "the cheapest span is chosen, aligned from the start of the region" {
@@ -101,4 +101,14 @@ test "a released span is lent again, around the borrowers that never left" {
   region.release(span)
   expect next_positions(edit region) == [0, 1, 5, 3]
   region.unpin(pin)
+}
+
+test "a size or an alignment of 0 is the caller's mistake" {
+  (pages, alignment) = each((0, 1), (1, 0))
+  message = panic_of(() => {
+    var region = two_byte_region(4, 2, 2)
+    ask_for_span(edit region, pages, alignment)
+  })
+
+  expect message is not none
 }

@@ -1,5 +1,7 @@
 import video_reserve { Progress }
-import ./helpers { expect_intact, granted, lent_region, position_of }
+import ./helpers {
+  expect_intact, granted, lent_region, panic_of, position_of, release_all, two_byte_region,
+}
 
 test "a span clears in steps, and its borrowers keep their contents" {
   var (region, pages) = lent_region(5, "oo.ooo")
@@ -51,4 +53,16 @@ test "a borrower that leaves between steps needn't be copied" {
   expect region.step(span, 9) == Progress { copied: 1, remaining: 0, status: :cleared }
   region.unpin(pin)
   region.release(span)
+}
+
+test "a negative budget is the caller's mistake, over one span or several" {
+  (is_joint, budget) = each((false, -1), (true, -1))
+  message = panic_of(() => {
+    var region = two_byte_region(4, 2, 2)
+    pool = region.begin_pool(1, fewest: 2, most: 2)
+    if is_joint { _ = region.step_all(pool, budget) } else { _ = region.step(pool[0], budget) }
+    release_all(edit region, pool)
+  })
+
+  expect message is not none
 }
