@@ -292,12 +292,12 @@ These are only tested:
 - That the time of one copy doesn't grow with the region. A copy that was made twice would go
   unnoticed.
 - That choosing 16 frames of 4K in a reserve of 512 MiB takes less than 16 ms, which
-  [test/pool_deadline.sh](test/pool_deadline.sh) checks at nine alignments, from 1 up.
+  [deadlines/pool.stet](deadlines/pool.stet) checks at nine alignments, from 1 up.
 - That wiping and releasing a 4K frame takes less than 16 ms and adds no resident memory, whichever
-  bytes were drawn. [test/wipe_deadline.sh](test/wipe_deadline.sh) checks 27 drawings, with and
+  bytes were drawn. [deadlines/wipe.stet](deadlines/wipe.stet) checks 27 drawings, with and
   without huge pages, while two other cores are busy.
 - That reaching two 4K frames by `edit_buffer` takes less than 1 ms, which
-  [test/reference_deadline.sh](test/reference_deadline.sh) checks.
+  [deadlines/reference.stet](deadlines/reference.stet) checks.
 - That no call copies a protected frame to some other position before it's wiped.
 - The default page size, that protection is off by default, and some of the failures' messages.
 - That the compiler refuses to copy or forge a pin, a span or a region, or to drop a pin, a span or
@@ -322,7 +322,7 @@ from an x86-64 server, so expect a television to be slower.
 | Choosing 64 buffers of one page, which is the slowest pool | 45 ms |
 | A step of 256 pages (1 MiB), over one span or 16 frames | 0.2 ms |
 | The same, over 64 spans of 4 pages | 0.3 ms |
-| Wiping and releasing a protected 4K frame, in [bench/wipe_deadline.stet](bench/wipe_deadline.stet) | 1 to 4 ms, or up to 6 ms if the system has no huge pages |
+| Wiping and releasing a protected 4K frame, in [deadlines/wipe.stet](deadlines/wipe.stet) | 1 to 4 ms, or up to 6 ms if the system has no huge pages |
 
 Choosing a span takes time in proportion to the size of the reserve plus the number of spans that
 are held. The allocator's own records take about 32 bytes for each page.

@@ -1,9 +1,9 @@
-// Times each call on a television-sized region: 2 GiB, of which 512 MiB is the reserve.
+// Times each call on a television's region. It only prints the times, and the gate doesn't run it.
+// The checks that can fail the gate are in deadlines/.
 import random { Rng }
-import video_reserve { Handle, Layout, Region, Span }
+import video_reserve { Handle, Region, Span }
+import ./television { frame_pages, layout }
 
-const layout = Layout { pages: 524_288, reserve_start: 393_216, reserve_pages: 131_072 }
-const frame_pages = (3840 * 2160 * 3).ceil_div(4096)  // This is one 4K frame of 10 bits, in P010.
 const budget = 256
 const rounds = 2_000_000
 

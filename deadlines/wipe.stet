@@ -2,21 +2,15 @@
 // the system, whichever of its bytes were drawn. With STET_MEMORY=2400M, it gets no huge pages.
 import cores
 import random { Rng }
-import runtime
 import video_reserve { Layout, Region }
-
-const television = Layout { pages: 524_288, reserve_start: 393_216, reserve_pages: 131_072 }
-const row_size = 7680
-const frame_size = 3240 * row_size
-const picture_time = 16ms
+import /bench/television { frame_size, picture_time, row_size }
+import ./measuring { Cost, measure, resident_memory }
 
 // The system counts resident memory in batches, so that may seem to grow a little by itself.
 const memory_noise = 256 * 1024
 
 // Draws `width` bytes in every `stride`, starting at `first`.
 data Drawing { layout: Layout, first: Int, width: Int, stride: Int }
-
-data Cost { time: Duration, memory: Int }
 
 // The region's pages may be larger or smaller than the system's, and lie anywhere across them. It
 // has 2 GiB unless they're tiny, since a small region would get memory that was written before.
@@ -30,11 +24,6 @@ fn random_drawing(edit rng: Rng, page_size: Int) -> Drawing {
     width: rng.between(1, stride.ceil_div(1 << rng.below(12))),
     stride,
   }
-}
-
-fn resident_memory() -> Int {
-  _ = Timer.sleep(12ms)  // The runtime's sample is up to 10 ms old.
-  runtime.read(:resident) else panic("the system doesn't report resident memory")
 }
 
 // The region is new, so the wipe is the first to touch whatever wasn't drawn on.
@@ -60,22 +49,16 @@ fn cost_of_release(drawing: Drawing) -> Cost {
   cost
 }
 
-// The best of several tries leaves out what else the machine was doing.
 fn is_within_limits(drawing: Drawing) -> Bool {
-  var best = cost_of_release(drawing)
-  for _ in 0..6 {
-    cost = cost_of_release(drawing)
-    best = Cost { time: min(best.time, cost.time), memory: min(best.memory, cost.memory) }
-  }
-
-  Console.print("{best} for {drawing}")
-  best.time < picture_time and best.memory <= memory_noise
+  cost = measure(() => cost_of_release(drawing))
+  Console.print("{cost} for {drawing}")
+  cost.best_time < picture_time and cost.least_memory <= memory_noise
 }
 
 fn count_misses() -> Int {
   var misses = 0
   for width in [0, 1, 128, 512, 1280, row_size] {
-    drawing = Drawing { layout: television, first: 0, width, stride: row_size }
+    drawing = Drawing { layout: television.layout, first: 0, width, stride: row_size }
     if not is_within_limits(drawing) { misses += 1 }
   }
 

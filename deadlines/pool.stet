@@ -1,28 +1,18 @@
 // Fails unless choosing 16 frames of 4K in a reserve of 512 MiB takes less than a picture's time.
-// The pages are small here, since choosing reads none of their bytes.
 import random
 import video_reserve { Handle, Layout, Pin, Region }
+import /bench/television { frame_pages, picture_time }
+import ./measuring { Cost, measure }
 
-const layout = Layout {
-  page_size: 4,
-  pages: 524_288,
-  reserve_start: 393_216,
-  reserve_pages: 131_072,
-}
+// The pages are small here, since choosing reads none of their bytes.
+const layout = Layout { ..television.layout, page_size: 4 }
 
-const picture_time = 16ms
-
-// The best of several tries leaves out what else the machine was doing.
-fn best_time(edit region: Region, alignment: Int) -> Duration {
-  var best = 1h
-  for _ in 0..7 {
-    start = Clock.monotonic()
-    pool = region.begin_pool(6075, 16, 16, alignment) catch _ { panic("16 frames fit") }
-    best = min(best, Clock.monotonic() - start)
-    for span in take pool { region.release(span) }
-  }
-
-  best
+fn cost_of_choosing(edit region: Region, alignment: Int) -> Cost {
+  start = Clock.monotonic()
+  pool = region.begin_pool(frame_pages, 16, 16, alignment) catch _ { panic("16 frames fit") }
+  cost = Cost { time: Clock.monotonic() - start }
+  for span in take pool { region.release(span) }
+  cost
 }
 
 // Returns the time at the slowest alignment, when about that many in 100 of the reserve's positions
@@ -42,8 +32,8 @@ fn worst_time(lent_percent: Int) -> Duration {
   }
 
   var worst = 0ms
-  for alignment in [1, 2, 3, 7, 63, 64, 256, 6075, 8192] {
-    worst = max(worst, best_time(edit region, alignment))
+  for alignment in [1, 2, 3, 7, 63, 64, 256, frame_pages, 8192] {
+    worst = max(worst, measure(() => cost_of_choosing(edit region, alignment)).best_time)
   }
 
   for pin in take pins { region.unpin(pin) }
