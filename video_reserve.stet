@@ -35,7 +35,17 @@ pub unique type Span {
   pub readonly is_protected: Bool,
 } must finish
 
-fn Span.end(self) -> Int { @start + @pages }
+// Returns the region's own record of a span, and panics if it has none that matches.
+fn Span.record(self, occupancy: Occupancy) -> ClosedSpan {
+  occupancy.span_at(@start, @pages, @is_protected)
+}
+
+// Returns the positions from..to of a span's buffer. It has one once its last borrower has left.
+fn Span.buffer_positions(self, occupancy: Occupancy) -> (Size, Size)? {
+  closed = @record(occupancy)
+  if closed.borrowers > 0 { return none }
+  (closed.start, closed.end())
+}
 
 // What a step did: how many pages it copied, and how many borrowers are still in the span.
 pub data Progress { copied: Size, remaining: Size, status: Status }
@@ -529,16 +539,16 @@ pub fn Region.step(edit self, span: Span, budget: Budget) -> Progress {
   claim terminates
   claim never allocates
 
-  closed = @occupancy.span_at(span.start, span.end(), span.is_protected)
-  proof span_is_closed(@occupancy, closed.start, closed.end)
+  closed = span.record(@occupancy)
+  proof span_is_closed(@occupancy, closed.start, closed.end())
   var copied: Size = 0
   while copied < budget and @occupancy.first_loose_in(closed) is some(position) {
     invariant @layout == old @layout and @harms_nobody(old self) and @has_same_spans(old self)
     invariant @has_same_pages(old self) and @table.size == old @table.size
-    invariant @occupancy.pages_in(closed.start, closed.end) == closed.borrowers - copied
+    invariant @occupancy.pages_in(closed.start, closed.end()) == closed.borrowers - copied
     invariant every handle: Handle {
       @place(handle) == before.place(handle)
-        or (before.place(handle) is some(was) and closed.start <= was < closed.end)
+        or (before.place(handle) is some(was) and closed.start <= was < closed.end())
     }
 
     // The page is in a span, so there's a position that's kept for it.
@@ -547,8 +557,8 @@ pub fn Region.step(edit self, span: Span, budget: Budget) -> Progress {
     copied += 1
   }
 
-  proof count_is_zero(@occupancy.loose, closed.start, closed.end)
-  proof count_is_zero(@occupancy.fixed, closed.start, closed.end)
+  proof count_is_zero(@occupancy.loose, closed.start, closed.end())
+  proof count_is_zero(@occupancy.fixed, closed.start, closed.end())
   Progress { copied, remaining: closed.borrowers - copied, status: @status(closed) }
 }
 
@@ -651,7 +661,7 @@ fn Region.next_to_clear(self, spans: [Span]) -> Size? {
       none => first_turn is none and every seen in spans[..index] { not @has_unpinned(seen) }
     }
 
-    closed = @occupancy.span_at(span.start, span.end(), span.is_protected)
+    closed = span.record(@occupancy)
     proof span_counts_agree(self, span)
     if @occupancy.first_loose_in(closed) is none { continue }
     is_pinned = @occupancy.first_fixed_in(closed) is not none
@@ -684,7 +694,7 @@ fn Region.joint_progress(self, spans: [Span], copied: Budget) -> JointProgress {
     invariant is_under_way == any other in seen { @has_unpinned(other) }
     invariant is_lowest_pinned(self, seen, lowest_pinned)
 
-    closed = @occupancy.span_at(span.start, span.end(), span.is_protected)
+    closed = span.record(@occupancy)
     proof span_counts_agree(self, span)
     proof if are_distinct(spans) { borrowers_fit(self, spans[..index + 1]) }
     remaining = Size.of(remaining + closed.borrowers) else repeated_span()
@@ -715,9 +725,8 @@ fn repeated_span() -> never {
 // Returns the span's own bytes, to read or change in place, or none while it still has a borrower.
 // They start as whatever was there before.
 pub fn Region.buffer(self, span: Span) -> edit [u8]? {
-  closed = @occupancy.span_at(span.start, span.end(), span.is_protected)
-  if closed.borrowers > 0 { return none }
-  @memory.at(closed.start, closed.end)
+  (from, to) = try span.buffer_positions(@occupancy)
+  @memory.at(from, to)
 }
 
 // Calls `work` with the span's own bytes to change, and with the region's other buffers and pages
@@ -727,9 +736,8 @@ pub inline fn Region.edit_buffer<R: Any + Owned, E>(
   span: Span,
   work: fn(edit [u8], Others) -> R fails E,
 ) -> R? fails E {
-  closed = @occupancy.span_at(span.start, span.end(), span.is_protected)
-  if closed.borrowers > 0 { return none }
-  some(@memory.edit_at(closed.start, closed.end, (edit bytes, around) => {
+  (from, to) = try span.buffer_positions(@occupancy)
+  some(@memory.edit_at(from, to, (edit bytes, around) => {
     work(edit bytes, Others { memory: around, table: @table, occupancy: @occupancy })
   }))
 }
@@ -741,9 +749,8 @@ pub type Others { memory: Surroundings, table: read PageTable, occupancy: read O
 pub fn Others.buffer(self, span: Span) -> [u8]? {
   from self
 
-  closed = @occupancy.span_at(span.start, span.end(), span.is_protected)
-  if closed.borrowers > 0 { return none }
-  @memory.at(closed.start, closed.end)
+  (from, to) = try span.buffer_positions(@occupancy)
+  @memory.at(from, to)
 }
 
 // Returns the page's own bytes, or none if it has been freed.
@@ -770,23 +777,44 @@ pub fn Region.release(edit self, take span: Span) {
   claim never allocates
 
   Span { start, pages, is_protected } = take span
-  closed = @occupancy.reopen(start, start + pages, is_protected)
-  if not closed.is_protected { return }
-  var done = closed.start
-  while @occupancy.first_free_stretch(done, closed.end) is some((from, to)) {
+  @occupancy.reopen(start, pages, is_protected)
+  if is_protected {
+    wipe_free_positions(edit @memory, @occupancy, start, start + pages)
+  }
+}
+
+fn wipe_free_positions(edit memory: Memory, occupancy: Occupancy, from: Size, to: Size) {
+  proved require from <= to <= memory.pages and memory.pages == occupancy.layout.pages
+  proved require every at in from..to { not occupancy.is_closed(at) }
+
+  claim memory.pages == old memory.pages and memory.page_size == old memory.page_size
+  claim every at: Int {
+    if from <= at < to and occupancy.is_open(at) {
+      memory.is_blank(at)
+    } else {
+      memory.page(at) == (old memory).page(at)
+    }
+  }
+
+  claim never panics
+
+  var done = from
+  while occupancy.first_free_stretch(done, to) is some((start, end)) {
+    invariant from <= done <= to and memory.pages == old memory.pages
+
     // The free positions so far are zeros, and nothing else has changed.
     invariant every at: Int {
-      if closed.start <= at < done and @occupancy.is_open(at) {
-        @memory.is_blank(at)
+      if from <= at < done and occupancy.is_open(at) {
+        memory.is_blank(at)
       } else {
-        @memory.page(at) == (old @memory).page(at)
+        memory.page(at) == (old memory).page(at)
       }
     }
 
-    decreases closed.end - done
+    decreases to - done
 
-    @memory.wipe(from, to)
-    done = to
+    memory.wipe(start, end)
+    done = end
   }
 }
 

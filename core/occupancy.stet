@@ -6,8 +6,11 @@ import ./bit_tree { BitTree, count_splits }
 import ./layout { Layout }
 import ./span_search { Candidate, Cost, Count }
 
-// A span that's being cleared, or is in use. `borrowers` counts the pages that are still in it.
-pub data ClosedSpan { start: Size, end: Size, borrowers: Size, is_protected: Bool }
+// A span that's being cleared, or is in use. It has the fields of the caller's Span, and a count of
+// the pages that are still in it.
+pub data ClosedSpan { start: Size, pages: Size, is_protected: Bool, borrowers: Size }
+
+pub fn ClosedSpan.end(self) -> Int { @start + @pages }
 
 // A position is just one of free, loose and fixed, but an empty one in a closed span is none of
 // them. Pages only ever go to free positions, which is what keeps new borrowers out of those spans.
@@ -25,7 +28,7 @@ pub type Occupancy {
   claim are_in_order(@spans, @layout)
   claim @closed.size == @layout.pages and are_marked(@spans, @closed)
   claim are_counted(@spans, @loose, @fixed)
-  claim @closed_pages == @spans.sum(span => span.end - span.start)
+  claim @closed_pages == @spans.sum(span => span.pages)
   claim every method { @layout == old @layout }
   claim every method except [close, reopen] { @has_same_spans(old self) }
 
@@ -223,7 +226,7 @@ pub fn Occupancy.cheapest_span(self, pages: Count, alignment: Count) -> Candidat
     } else if gap > @spans.size {
       @layout.pages
     } else {
-      @spans[gap - 1].end
+      @spans[gap - 1].end()
     }
 
     invariant if best is some(chosen) {
@@ -239,7 +242,7 @@ pub fn Occupancy.cheapest_span(self, pages: Count, alignment: Count) -> Candidat
       }
     }
 
-    from = if gap == 0 { @layout.reserve_start } else { @spans[gap - 1].end }
+    from = if gap == 0 { @layout.reserve_start } else { @spans[gap - 1].end() }
     to = if gap == @spans.size { @layout.reserve_end() } else { @spans[gap].start }
     proof fits_in_gap(self, gap, from, to, pages)
     found = span_search.cheapest(@fixed, @loose, from, to, pages, alignment) else continue
@@ -290,24 +293,25 @@ pub fn Occupancy.close(edit self, chosen: Candidate, pages: Count, is_protected:
 
   start = chosen.start
   borrowers = chosen.cost.fixed + chosen.cost.loose
-  span = ClosedSpan { start, end: start + pages, borrowers, is_protected }
+  span = ClosedSpan { start, pages, is_protected, borrowers }
   index = @spans.partition_point(other => other.start < start)
   @spans.insert(index, span)
   proof span_is_inserted(old @spans, @spans, index, span, @layout)
   @closed_pages += pages
-  @closed.set_range(span.start, span.end, _ => u64.max_value())
-  @free.set_range(span.start, span.end, _ => 0)
+  @closed.set_range(span.start, span.end(), _ => u64.max_value())
+  @free.set_range(span.start, span.end(), _ => 0)
 }
 
-// Lends a closed span again, and returns it. Any borrowers that it still has stay where they are.
-pub fn Occupancy.reopen(edit self, from: Size, to: Int, is_protected: Bool) -> ClosedSpan {
-  claim (old self).has_span(from, to) and @closed_pages == old @closed_pages - (to - from)
+// Lends a closed span again. Any borrowers that it still has stay where they are.
+pub fn Occupancy.reopen(edit self, from: Size, pages: Size, is_protected: Bool) {
+  spec to = from + pages
+
+  claim (old self).has_span(from, to) and @closed_pages == old @closed_pages - pages
   claim every at: Int {
     @is_closed(at) == ((old self).is_closed(at) and not from <= at < to)
   }
 
-  claim result.start == from and result.end == to and result.is_protected == is_protected
-  claim every at in from..to { (old self).is_protected(at) == result.is_protected }
+  claim every at in from..to { (old self).is_protected(at) == is_protected }
   claim every at: Int {
     @is_protected(at) == ((old self).is_protected(at) and not from <= at < to)
   }
@@ -321,27 +325,27 @@ pub fn Occupancy.reopen(edit self, from: Size, to: Int, is_protected: Bool) -> C
   claim @loose == old @loose and @fixed == old @fixed and @closed_pages <= old @closed_pages
   claim never panics except [foreign_span]
 
-  index = @index_of_span(from, to, is_protected)
+  index = @index_of_span(from, pages, is_protected)
   span = @spans.remove(index)
   proof span_is_removed(old @spans, @spans, index, @layout)
-  @closed_pages -= span.end - span.start
-  @closed.set_range(span.start, span.end, _ => 0)
-  @free.set_range(span.start, span.end, at => ~(@loose.bits_from(at) | @fixed.bits_from(at)))
-  span
+  @closed_pages -= span.pages
+  @closed.set_range(span.start, span.end(), _ => 0)
+  @free.set_range(span.start, span.end(), at => ~(@loose.bits_from(at) | @fixed.bits_from(at)))
 }
 
-pub fn Occupancy.span_at(self, start: Size, end: Int, is_protected: Bool) -> ClosedSpan {
-  claim @has_span(start, end) and result.start == start and result.end == end
+pub fn Occupancy.span_at(self, start: Size, pages: Size, is_protected: Bool) -> ClosedSpan {
+  spec end = start + pages
+
+  claim @has_span(start, end) and result.start == start and result.pages == pages
   claim every at in start..end { @is_protected(at) == is_protected }
-  claim result.borrowers == @pages_in(result.start, result.end)
-  claim (result.borrowers == 0)
-      == (every at in result.start..result.end { @cell(at) == :empty }) by {
-    no_pages_in(self, result.start, result.end)
+  claim result.borrowers == @pages_in(start, end)
+  claim (result.borrowers == 0) == (every at in start..end { @cell(at) == :empty }) by {
+    no_pages_in(self, start, end)
   }
 
   claim never panics except [foreign_span]
 
-  @spans[@index_of_span(start, end, is_protected)]
+  @spans[@index_of_span(start, pages, is_protected)]
 }
 
 // Returns the start and the end of the first stretch of free positions in from..to.
@@ -367,18 +371,24 @@ pub fn Occupancy.first_loose_in(self, span: ClosedSpan) -> Size? { first_in(@loo
 pub fn Occupancy.first_fixed_in(self, span: ClosedSpan) -> Size? { first_in(@fixed, span) }
 
 fn first_in(positions: BitTree, span: ClosedSpan) -> Size? {
-  claim if result is some(first) { span.start <= first < span.end and positions.contains(first) }
-  claim positions.has_none_in(span.start, result else span.end)
+  claim if result is some(first) {
+    span.start <= first < span.end() and positions.contains(first)
+  }
+
+  claim positions.has_none_in(span.start, result else span.end())
   claim never panics
 
   first = try positions.first_from(span.start)
-  if first < span.end { first } else { none }
+  if first < span.end() { first } else { none }
 }
 
-fn Occupancy.index_of_span(self, start: Size, end: Int, is_protected: Bool) -> Size {
+fn Occupancy.index_of_span(self, start: Size, pages: Size, is_protected: Bool) -> Size {
   index = @find_span(start) else foreign_span()
   span = @spans[index]
-  if span.start != start or span.end != end or span.is_protected != is_protected { foreign_span() }
+  if span.start != start or span.pages != pages or span.is_protected != is_protected {
+    foreign_span()
+  }
+
   index
 }
 
@@ -387,10 +397,10 @@ fn foreign_span() -> never { panic("the span is from another region") }
 // Returns the index of the closed span that a position is in.
 fn Occupancy.find_span(self, position: Size) -> Size? {
   claim (result is not none) == @is_closed(position)
-  claim every index, span in @spans { (result == index) == (span.start <= position < span.end) }
+  claim every index, span in @spans { (result == index) == (span.start <= position < span.end()) }
   claim if result is some(index) { index < @spans.size }
   claim never panics
 
-  index = @spans.partition_point(span => span.end <= position)
+  index = @spans.partition_point(span => span.end() <= position)
   if index < @spans.size and @spans[index].start <= position { index } else { none }
 }

@@ -5,19 +5,19 @@ part of occupancy
 spec fn is_covered(spans: [ClosedSpan], at: Int) -> Bool {
   opaque
 
-  any span in spans { span.start <= at < span.end }
+  any span in spans { span.start <= at < span.end() }
 }
 
 spec fn is_listed(spans: [ClosedSpan], start: Int, end: Int) -> Bool {
   opaque
 
-  any span in spans { span.start == start and span.end == end }
+  any span in spans { span.start == start and span.end() == end }
 }
 
 spec fn is_covered_by_protected(spans: [ClosedSpan], at: Int) -> Bool {
   opaque
 
-  any span in spans { span.is_protected and span.start <= at < span.end }
+  any span in spans { span.is_protected and span.start <= at < span.end() }
 }
 
 spec fn are_alike(spans: [ClosedSpan], others: [ClosedSpan]) -> Bool {
@@ -44,8 +44,8 @@ spec fn are_in_order(spans: [ClosedSpan], layout: Layout) -> Bool {
   opaque
 
   every i, span in spans {
-    layout.reserve_start <= span.start < span.end <= layout.reserve_start + layout.reserve_pages
-      and every j in 0..i { spans[j].end <= span.start }
+    layout.reserve_start <= span.start < span.end() <= layout.reserve_start + layout.reserve_pages
+      and every j in 0..i { spans[j].end() <= span.start }
   }
 }
 
@@ -59,7 +59,7 @@ spec fn are_counted(spans: [ClosedSpan], loose: BitTree, fixed: BitTree) -> Bool
   opaque
 
   every span in spans {
-    span.borrowers == loose.count(span.start, span.end) + fixed.count(span.start, span.end)
+    span.borrowers == loose.count(span.start, span.end()) + fixed.count(span.start, span.end())
   }
 }
 
@@ -107,20 +107,20 @@ proof fn span_is_inserted(
   require are_in_order(before, layout)
   require layout.reserve_start
     <= span.start
-    < span.end
+    < span.end()
     <= layout.reserve_start + layout.reserve_pages
-  require every at in span.start..span.end { not is_covered(before, at) }
+  require every at in span.start..span.end() { not is_covered(before, at) }
   require index == 0 or before[index - 1].start < span.start
   require index == before.size or before[index].start >= span.start
 
   claim are_in_order(after, layout)
   claim every at: Int {
-    is_covered(after, at) == (is_covered(before, at) or span.start <= at < span.end)
+    is_covered(after, at) == (is_covered(before, at) or span.start <= at < span.end())
   }
 
   claim every at: Int {
     is_covered_by_protected(after, at)
-      == if span.start <= at < span.end {
+      == if span.start <= at < span.end() {
         span.is_protected
       } else {
         is_covered_by_protected(before, at)
@@ -130,7 +130,7 @@ proof fn span_is_inserted(
   claim every start: Int {
     every end: Int {
       is_listed(after, start, end)
-        == (is_listed(before, start, end) or (start == span.start and end == span.end))
+        == (is_listed(before, start, end) or (start == span.start and end == span.end()))
     }
   }
 
@@ -144,16 +144,16 @@ proof fn span_is_removed(before: [ClosedSpan], after: [ClosedSpan], index: Int, 
 
   claim are_in_order(after, layout)
   claim every at: Int {
-    is_covered(after, at) == (is_covered(before, at) and not span.start <= at < span.end)
+    is_covered(after, at) == (is_covered(before, at) and not span.start <= at < span.end())
   }
 
-  claim every at in span.start..span.end {
+  claim every at in span.start..span.end() {
     is_covered_by_protected(before, at) == span.is_protected
   }
 
   claim every at: Int {
     is_covered_by_protected(after, at)
-      == (is_covered_by_protected(before, at) and not span.start <= at < span.end)
+      == (is_covered_by_protected(before, at) and not span.start <= at < span.end())
   }
 
   claim every start: Int {
@@ -169,7 +169,7 @@ proof fn fits_in_gap(occupancy: Occupancy, gap: Int, from: Int, to: Int, pages: 
   spec layout = occupancy.layout
 
   require 0 <= gap <= spans.size, pages >= 1
-  require from == if gap == 0 { layout.reserve_start } else { spans[gap - 1].end }
+  require from == if gap == 0 { layout.reserve_start } else { spans[gap - 1].end() }
   require to
     == if gap == spans.size {
       layout.reserve_start + layout.reserve_pages
@@ -178,8 +178,8 @@ proof fn fits_in_gap(occupancy: Occupancy, gap: Int, from: Int, to: Int, pages: 
     }
 
   claim layout.reserve_start <= from <= to <= layout.reserve_start + layout.reserve_pages
-  claim gap == spans.size or to < spans[gap].end
-  claim every start in from..(if gap == spans.size { layout.pages } else { spans[gap].end }) {
+  claim gap == spans.size or to < spans[gap].end()
+  claim every start in from..(if gap == spans.size { layout.pages } else { spans[gap].end() }) {
     occupancy.fits(start, pages) == (start + pages <= to)
   }
 
@@ -204,10 +204,10 @@ proof fn full_up_to_gap(occupancy: Occupancy, gap: Int) {
   require 0 <= gap <= spans.size, occupancy.free.has_none_in(0, occupancy.layout.pages)
   decreases gap
 
-  spec from = if gap == 0 { 0 } else { spans[gap - 1].end }
+  spec from = if gap == 0 { 0 } else { spans[gap - 1].end() }
   spec to = if gap == spans.size { occupancy.layout.pages } else { spans[gap].start }
 
-  claim occupancy.pages_in(0, to) + spans[..gap].sum(span => span.end - span.start)
+  claim occupancy.pages_in(0, to) + spans[..gap].sum(span => span.pages)
     == to + spans[..gap].sum(span => span.borrowers)
 
   open_stretch(occupancy, from, to)
@@ -239,8 +239,8 @@ proof fn none_is_free(occupancy: Occupancy) {
 
   full_up_to_gap(occupancy, occupancy.spans.size)
   prove every span in occupancy.spans {
-    every at in span.start..span.end { occupancy.cell(at) == :empty }
+    every at in span.start..span.end() { occupancy.cell(at) == :empty }
   } by {
-    no_pages_in(occupancy, span.start, span.end)
+    no_pages_in(occupancy, span.start, span.end())
   }
 }
