@@ -106,43 +106,44 @@ pub unique type Region {
     }
   }
 
-  // These hold for every call that changes a region, including any that's added later. What
-  // `bytes`, `buffer` and `edit_buffer` let a caller change is in proved.stet.
+  // The three claims below cover every call that changes a region, including any that's added
+  // later. Each leaves out `bytes`, `buffer` and `edit_buffer`, since there it's the caller who
+  // changes the bytes. proved.stet says how far that can go.
+
+  // No call does harm, changes anything if it's refused, or borrows bytes to copy them itself.
   claim every method except [bytes, buffer, edit_buffer] {
-    @layout == old @layout and @harms_nobody(old self)
+    @layout == old @layout
+      and @harms_nobody(old self)
+      and (succeeds or identical(self, old self))
+      and Memory.lent_offset never called
   }
-  claim every pub method except [bytes, buffer, edit_buffer] {
-    if fails { identical(self, old self) }
-  }
+
+  // Only these change which spans are held. All but `release` claim for themselves not to wipe.
   claim every method except [
-    bytes,
-    buffer,
-    edit_buffer,
     begin_clearing,
     begin_pool,
-    close_all,
+    close_all,  // This private helper closes the spans that `begin_pool` has chosen.
     release,
-  ] { @has_same_spans(old self) }
 
-  // No call borrows the bytes to copy them itself. Only these have Memory copy them, and each has
-  // its own limit.
-  claim every method except [bytes, buffer, edit_buffer] { Memory.lent_offset never called }
-  claim every pub method except [
     bytes,
     buffer,
     edit_buffer,
+  ] { @has_same_spans(old self) and Memory.wipe never called }
+
+  // Only these move pages, and each claims its own limit on copies and swaps.
+  claim every pub method except [
     allocate_unmovable,
     pin,
     pin_long_term,
     step,
     step_all,
-  ] { Memory.copy_page never called }
-  claim every pub method except [bytes, buffer, edit_buffer, pin_long_term] {
-    Memory.swap_pages never called
-  }
 
-  // Only a release wipes.
-  claim every method except [bytes, buffer, edit_buffer, release] { Memory.wipe never called }
+    bytes,
+    buffer,
+    edit_buffer,
+  ] {
+    Memory.copy_page never called and Memory.swap_pages never called
+  }
 
 pub fn Region.new(layout: Layout) -> Region fails BadLayout {
   claim fails == not layout.is_valid()

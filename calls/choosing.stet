@@ -59,6 +59,7 @@ pub fn Region.begin_clearing(
   }
 
   claim @has_same_pages(before) and identical(@memory, before.memory)
+  claim Memory.wipe never called
   claim never panics
 
   chosen = @occupancy.cheapest_span(pages, alignment) else fail :no_span
@@ -118,6 +119,7 @@ pub fn Region.begin_pool(
   claim if succeeds { @has_set_protection(before, result, is_protected) }
   claim @has_same_pages(before) and every handle: Handle { @place(handle) == before.place(handle) }
   claim identical(@memory, before.memory)
+  claim Memory.wipe never called
   claim terminates
   claim never panics
 
@@ -131,6 +133,7 @@ pub fn Region.begin_pool(
   @close_all(starts, pages, is_protected)
 }
 
+// Closes the spans that `begin_pool` has chosen.
 fn Region.close_all(edit self, starts: [Int], pages: Count, is_protected: Bool) -> List<Span> {
   proved require @has_place_for_pool(starts, pages, 1) and starts.size * pages <= @available()
 
@@ -141,6 +144,7 @@ fn Region.close_all(edit self, starts: [Int], pages: Count, is_protected: Bool) 
   claim @has_closed_all(before, result) and @available() == before.available() - starts.size * pages
   claim @has_set_protection(before, result, is_protected)
   claim @table == before.table
+  claim Memory.wipe never called
   claim never panics
 
   var pool = List<Span>()

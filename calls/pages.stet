@@ -28,6 +28,7 @@ pub fn Region.allocate_unmovable(edit self) -> Handle fails Refusal {
   claim fails == ((old self).available() == 0 or not (old self).can_make_ordinary_room())
   claim if succeeds { @has_added(old self, result) and @is_unmovable(result) }
   claim Memory.copy_page.calls.size <= 1
+  claim Memory.swap_pages never called
   claim never panics except [page_table.next_serial]
   claim never allocates
 

@@ -25,6 +25,7 @@ pub fn Region.pin(edit self, handle: Handle) -> Pin fails Refusal {
   }
 
   claim Memory.copy_page.calls.size <= Int(was_in_span)
+  claim Memory.swap_pages never called
   claim never panics except [one_more_pin]
   claim never allocates
 

@@ -32,6 +32,7 @@ pub fn Region.step(edit self, span: Span, budget: Budget) -> Progress {
   claim Region.move.calls.size == result.copied and result.copied <= budget
   claim Region.exchange never called
   claim Memory.copy_page.calls.size == result.copied
+  claim Memory.swap_pages never called
 
   claim @has_same_pages(before) and @available() == before.available()
   claim if before.holds(span) { occupancy.foreign_span never called }
@@ -90,6 +91,7 @@ pub fn Region.step_all(edit self, spans: [Span], budget: Budget) -> JointProgres
 
   // It keeps to its budget, and no other way to share that out would leave more spans ready.
   claim Memory.copy_page.calls.size == result.copied and result.copied <= budget
+  claim Memory.swap_pages never called
   claim every shares: List<Int> {
     if are_distinct(spans)
         and shares.size == spans.size
