@@ -1,5 +1,8 @@
-// Holds a region's bytes, and does all of the copying. Region's claims count the calls of copy_page
-// and swap_pages, so a new way to copy has to be counted there too.
+// Holds a region's bytes, and does all that's done to them: it lends them, copies them and wipes
+// them. Region's claims count or rule out the calls of each function here that does one of those,
+// so a new one has to be named there too.
+
+import ./zeroing { wipe_bytes }
 
 // Being unique, it can't be copied whole.
 pub unique type Memory { bytes: List<u8>, pub readonly page_size: Size, pub readonly pages: Size }
@@ -82,79 +85,6 @@ pub fn Memory.copy_page(edit self, from: Size, to: Size) {
   @bytes.copy_items(from * @page_size, to * @page_size, @page_size)
 }
 
-// The system supplies memory in pages of at least this many bytes, each when it's first written to.
-const system_page_size = 4096
-
-// Leaves the positions from..to all zeros. It writes only to system pages that have been written to
-// before, since getting the rest of a frame's would take memory, and longer than a picture.
-pub fn Memory.wipe(edit self, from: Size, to: Size) {
-  proved require from <= to <= @pages
-
-  claim every position: Int {
-    if from <= position < to {
-      @is_blank(position)
-    } else {
-      @page(position) == (old self).page(position)
-    }
-  }
-
-  claim never panics
-
-  wipe_bytes(edit @bytes[from * @page_size..to * @page_size])
-}
-
-// Nothing says where the system's pages start, but a piece lies across two of them at most. So all
-// that's between its first and last bytes that aren't zeros shares a page with one of those two.
-fn wipe_bytes(edit bytes: [u8]) {
-  claim every byte in bytes { byte == 0 }
-
-  for start in 0..bytes.size by system_page_size {
-    edit piece = bytes[start..min(start + system_page_size, bytes.size)]
-
-    // Reading it straight through first is quicker than missing the cache in the two searches.
-    if is_all_zeros(piece) { continue }
-    edit rest = piece[leading_zeros(piece)..]
-    drawn = rest.size - trailing_zeros(rest)
-    rest[..drawn].fill(0)
-  }
-}
-
-// Zeros are passed over in large blocks at first, and then in smaller ones.
-const block_sizes = [256, 16, 1]
-
-fn leading_zeros(bytes: [u8]) -> Size {
-  claim result <= bytes.size and every byte in bytes[..result] { byte == 0 }
-  claim result == bytes.size or bytes[result] != 0
-
-  var at = 0
-  for size in block_sizes {
-    while at + size <= bytes.size and is_all_zeros(bytes[at..at + size]) { at += size }
-  }
-
-  at
-}
-
-fn trailing_zeros(bytes: [u8]) -> Size {
-  claim result <= bytes.size and every byte in bytes[bytes.size - result..] { byte == 0 }
-  claim result == bytes.size or bytes[bytes.size - result - 1] != 0
-
-  var end = bytes.size
-  for size in block_sizes {
-    while end >= size and is_all_zeros(bytes[end - size..end]) { end -= size }
-  }
-
-  bytes.size - end
-}
-
-// This has no early exit, so that it's compiled to vector instructions.
-fn is_all_zeros(bytes: [u8]) -> Bool {
-  claim result == every byte in bytes { byte == 0 }
-
-  var bits = u8(0)
-  for byte in bytes { bits |= byte }
-  bits == 0
-}
-
 // Makes two pages change places, which needs no third one.
 pub fn Memory.swap_pages(edit self, a: Size, b: Size) {
   proved require a < @pages and b < @pages and a != b
@@ -180,4 +110,21 @@ fn swap_bytes(edit a: [u8], edit b: [u8]) {
   claim a == old b and b == old a
 
   for at in 0..a.size { swap(edit a[at], edit b[at]) }
+}
+
+// Leaves the positions from..to all zeros, and takes no memory from the system to do it.
+pub fn Memory.wipe(edit self, from: Size, to: Size) {
+  proved require from <= to <= @pages
+
+  claim every position: Int {
+    if from <= position < to {
+      @is_blank(position)
+    } else {
+      @page(position) == (old self).page(position)
+    }
+  }
+
+  claim never panics
+
+  wipe_bytes(edit @bytes[from * @page_size..to * @page_size])
 }
