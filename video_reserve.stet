@@ -115,7 +115,7 @@ pub unique type Region {
     @layout == old @layout
       and @harms_nobody(old self)
       and (succeeds or identical(self, old self))
-      and Memory.lent_offset never called
+      and Memory.lent_range never called
   }
 
   // Only these change which spans are held. All but `release` claim for themselves not to wipe.

@@ -11,6 +11,9 @@ pub fn Region.buffer(self, span: Span) -> edit [u8]? {
 
 // Calls `work` with the span's own bytes to change, and with the region's other buffers and pages
 // to read. It returns what `work` does, or none, without calling it, while the span has a borrower.
+//
+// It's inline so that the prover sees `work` together with the code around the call. Otherwise
+// proved.stet couldn't show that `others` doesn't panic there, and your closure would keep guards.
 pub inline fn Region.edit_buffer<R: Any + Owned, E>(
   edit self,
   span: Span,
@@ -41,6 +44,12 @@ pub fn Others.bytes(self, handle: Handle) -> [u8]? {
 
 // Returns the positions from..to of a span's buffer. It has one once its last borrower has left.
 fn Span.buffer_positions(self, occupancy: Occupancy) -> (Size, Size)? {
+  spec end = @start + @pages
+
+  claim occupancy.has_span(@start, end)
+  claim (result is not none) == (occupancy.pages_in(@start, end) == 0)
+  claim if result is some((from, to)) { from == @start and to == end }
+
   closed = @record(occupancy)
   if closed.borrowers > 0 { return none }
   (closed.start, closed.end())

@@ -35,18 +35,20 @@ pub fn Memory.new(pages: Size, page_size: Size) -> Memory {
 
 // Returns the bytes of the positions from..to.
 pub fn Memory.at(self, from: Size, to: Size) -> edit [u8] {
-  @bytes[@lent_offset(from)..@lent_offset(to)]
+  (start, end) = @lent_range(from, to)
+  @bytes[start..end]
 }
 
-// Calls `work` with the bytes of the positions from..to, and with all of the others to read.
+// Calls `work` with the bytes of the positions from..to, and with all of the others to read. It's
+// inline, as `Region.edit_buffer` is, so that a guard in a user's closure can be proved from what's
+// known where the closure is written.
 pub inline fn Memory.edit_at<R: Any + Owned, E>(
   edit self,
   from: Size,
   to: Size,
   work: fn(edit [u8], Surroundings) -> R fails E,
 ) -> R fails E {
-  start = @lent_offset(from)
-  end = @lent_offset(to)
+  (start, end) = @lent_range(from, to)
   page_size = @page_size
   @bytes.edit_split(start, (below, edit rest) => {
     rest.edit_split(end - start, (edit middle, above) => {
@@ -69,9 +71,21 @@ pub fn Surroundings.at(self, from: Size, to: Size) -> [u8]? {
   }
 }
 
-// A claim can't name a place function, so Region's claims name this to rule out a call of `at`
-// or `edit_at`.
-fn Memory.lent_offset(self, position: Size) -> Size { position * @page_size }
+// Returns the offsets of the bytes of the positions from..to. A claim can't name a place function,
+// so Region's claims name this to rule out a call of `at` or `edit_at`.
+//
+// Those two are compiled into a user's program, which doesn't have the claims that keep each page
+// and span inside the region. So the range is guarded here, by taking its bytes, and that proves
+// their guards in any program. This guard never fails: proved.stet claims of each way to lend bytes
+// that it can't panic.
+fn Memory.lent_range(self, from: Size, to: Size) -> (Size, Size) {
+  claim result.0 == from * @page_size and result.1 == to * @page_size
+  claim result.0 <= result.1 <= @bytes.size
+
+  start = from * @page_size
+  lent = @bytes[start..to * @page_size]
+  (start, start + lent.size)
+}
 
 pub fn Memory.copy_page(edit self, from: Size, to: Size) {
   proved require from < @pages and to < @pages

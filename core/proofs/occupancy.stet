@@ -5,19 +5,21 @@ part of occupancy
 spec fn is_covered(spans: [ClosedSpan], at: Int) -> Bool {
   opaque
 
-  any span in spans { span.start <= at < span.end() }
+  any span in spans { span.start <= at < span.start + span.pages }
 }
 
 spec fn is_listed(spans: [ClosedSpan], start: Int, end: Int) -> Bool {
   opaque
 
-  any span in spans { span.start == start and span.end() == end }
+  any span in spans { span.start == start and span.start + span.pages == end }
 }
 
 spec fn is_covered_by_protected(spans: [ClosedSpan], at: Int) -> Bool {
   opaque
 
-  any span in spans { span.is_protected and span.start <= at < span.end() }
+  any span in spans {
+    span.is_protected and span.start <= at < span.start + span.pages
+  }
 }
 
 spec fn are_alike(spans: [ClosedSpan], others: [ClosedSpan]) -> Bool {
@@ -44,8 +46,11 @@ spec fn are_in_order(spans: [ClosedSpan], layout: Layout) -> Bool {
   opaque
 
   every i, span in spans {
-    layout.reserve_start <= span.start < span.end() <= layout.reserve_start + layout.reserve_pages
-      and every j in 0..i { spans[j].end() <= span.start }
+    layout.reserve_start
+        <= span.start
+        < span.start + span.pages
+        <= layout.reserve_start + layout.reserve_pages
+      and every j in 0..i { spans[j].start + spans[j].pages <= span.start }
   }
 }
 
@@ -59,7 +64,9 @@ spec fn are_counted(spans: [ClosedSpan], loose: BitTree, fixed: BitTree) -> Bool
   opaque
 
   every span in spans {
-    span.borrowers == loose.count(span.start, span.end()) + fixed.count(span.start, span.end())
+    span.borrowers
+      == loose.count(span.start, span.start + span.pages)
+        + fixed.count(span.start, span.start + span.pages)
   }
 }
 
