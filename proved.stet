@@ -1,5 +1,26 @@
-// The rules of NOTES.md, proved of the calls that a user makes. This file has no "pub module" line,
-// so users can't import it.
+// Claims that are made from the outside, by functions that use a region as a caller would. This
+// file is about single calls, chiefly those that lend bytes, and proved_sequences.stet is about any
+// sequence of calls. There's no "pub module" line, so users can't import either.
+//
+// This is where each rule of NOTES.md is proved. Ledger is in proved_sequences.stet, Region and its
+// methods are in video_reserve.stet and calls/, and the other functions are here.
+//
+//    1. No two owners          pages_are_apart, spans_are_apart, write_page, write_buffer,
+//                              write_while_reading and Ledger.run
+//    2. Contents are kept      Ledger.run, with bytes_are_contents
+//    3. Fixed pages stay       The claims on Ledger and Region, and Ledger.run
+//    4. Spans stay closed      Ledger.run and Region.step
+//    5. The best span or pool  Region.begin_clearing and Region.begin_pool
+//    6. Steps and budgets      Region.step and Region.step_all
+//    7. Nothing is dropped     The compiler enforces this, and test/misuse.sh tests that it does.
+//    8. A film is wiped        draw_and_release and draw_in_any_region
+//    9. The wipe is quick      Region.release claims to use no heap. Its time, and the memory that
+//                              the system supplies, are only tested, by deadlines/wipe.stet.
+//   10. Lending copies nothing look_while_writing and write_while_reading. It's the compiler that
+//                              ends the loan, and test/misuse.sh tests that it does.
+
+part proved_sequences
+
 import ./core/memory { Memory }
 import ./core/occupancy
 import ./core/page_table
@@ -30,29 +51,34 @@ pub proof fn buffer_is_contents(region: Region, span: Span) {
   }
 }
 
-// `buffer` panics unless the region holds just that span, so it never lends another's bytes.
-pub fn has_buffer(region: Region, span: Span) -> Bool {
+// `buffer` panics unless the region holds just that span, so it never lends another's bytes. The
+// claim says so because it's about the calls that return.
+pub fn buffer_panics_at_foreign_span(region: Region, span: Span) -> Bool {
   claim region.holds(span)
 
   region.buffer(span) is not none
 }
 
 // So do `edit_buffer`, and the `buffer` of the others that it lends.
-pub fn has_buffers(edit region: Region, target: Span, source: Span) -> Bool? {
+pub fn edit_buffer_panics_at_foreign_span(
+  edit region: Region,
+  target: Span,
+  source: Span,
+) -> Bool? {
   claim (old region).holds(target)
   claim if result is not none { (old region).holds(source) }
 
   region.edit_buffer(target, (_, others) => others.buffer(source) is not none)
 }
 
-// Two pages are never at one position.
+// Rule 1: Two pages are never at one position.
 pub proof fn pages_are_apart(region: Region, a: Handle, b: Handle) {
   claim if region.position(a) is some(at) {
     at < region.layout.pages and (a == b or region.position(b) != at)
   }
 }
 
-// Two spans never overlap.
+// Rule 1: Two spans never overlap.
 pub proof fn spans_are_apart(region: Region, first: Span, second: Span) {
   claim if region.holds(first) and region.holds(second) {
     first.start + first.pages <= second.start
@@ -61,7 +87,7 @@ pub proof fn spans_are_apart(region: Region, first: Span, second: Span) {
   }
 }
 
-// Writing to a page changes no other page and no buffer, and needs no copy on the heap.
+// Rule 1: Writing to a page changes no other page and no buffer, and needs no copy on the heap.
 pub fn write_page(edit region: Region, page: Handle, contents: [u8]) {
   spec before = old region
 
@@ -83,31 +109,37 @@ pub fn write_page(edit region: Region, page: Handle, contents: [u8]) {
   }
 }
 
-// Writing to a buffer changes no page and no other buffer, and needs no copy on the heap.
+// What a write to a span's buffer does, whichever call lent it.
+spec fn has_written_buffer(before: Region, after: Region, span: Span, picture: [u8]) -> Bool {
+  is_clear = before.is_clear(span)
+  fits = picture.size == span.pages * before.layout.page_size
+  has_picture = after.buffer(span) is some(bytes) and bytes == picture
+
+  // Only a span that's clear is written to, and no byte outside it changes.
+  stays_inside = every at: Int {
+    (is_clear and span.start <= at < span.start + span.pages)
+      or after.contents(at) == before.contents(at)
+  }
+
+  keeps_pages = every page: Handle { after.has_same_bytes(before, page) }
+  keeps_buffers = every other: Span {
+    if before.holds(other) and other.start != span.start { after.has_same_buffer(before, other) }
+  }
+
+  (has_picture or not (is_clear and fits))
+    and stays_inside
+    and keeps_pages
+    and keeps_buffers
+    and after.has_same_records(before)
+}
+
+// Rule 1: Writing to a buffer changes no page and no other buffer, and needs no copy on the heap.
 pub fn write_buffer(edit region: Region, span: Span, contents: [u8]) {
   proved require region.holds(span)
 
   spec before = old region
 
-  claim if before.is_clear(span) and contents.size == span.pages * before.layout.page_size {
-    region.buffer(span) is some(bytes) and bytes == contents
-  }
-
-  // Only a span that's clear is written to, and no byte outside it changes.
-  claim every at: Int {
-    (before.is_clear(span) and span.start <= at < span.start + span.pages)
-      or region.contents(at) == before.contents(at)
-  }
-
-  claim every page: Handle { region.has_same_bytes(before, page) }
-  claim every other: Span {
-    if before.holds(other) and other.start != span.start { region.has_same_buffer(before, other) }
-  } by {
-    // The other span has none of this one's positions.
-    spans_are_apart(before, span, other)
-  }
-
-  claim region.has_same_records(before)
+  claim has_written_buffer(before, region, span, contents)
   claim never panics
   claim never allocates
 
@@ -125,8 +157,8 @@ pub fn write_buffer(edit region: Region, span: Span, contents: [u8]) {
 // Copies of the bytes that `edit_buffer` lent.
 pub data Lent { target: List<u8>, source: List<u8>?, page: List<u8>? }
 
-// `edit_buffer` lends just what `buffer` and `bytes` would, whatever has been drawn meanwhile. But
-// it never lends the target as one of the others.
+// Rule 10: `edit_buffer` lends just what `buffer` and `bytes` would, whatever has been drawn
+// meanwhile. But it never lends the target as one of the others.
 pub fn look_while_writing(
   edit region: Region,
   target: Span,
@@ -168,8 +200,8 @@ pub fn look_while_writing(
   })
 }
 
-// Writing to a buffer while reading any others changes no page and no other buffer. Nothing is
-// copied, in the region or on the heap.
+// Rules 1 and 10: Writing to a buffer while reading any others changes no page and no other buffer.
+// Nothing is copied, in the region or on the heap.
 pub fn write_while_reading(
   edit region: Region,
   target: Span,
@@ -181,24 +213,7 @@ pub fn write_while_reading(
 
   spec before = old region
 
-  claim if before.is_clear(target) and picture.size == target.pages * before.layout.page_size {
-    region.buffer(target) is some(bytes) and bytes == picture
-  }
-
-  // Only a span that's clear is written to, and no byte outside it changes.
-  claim every at: Int {
-    (before.is_clear(target) and target.start <= at < target.start + target.pages)
-      or region.contents(at) == before.contents(at)
-  }
-
-  claim every page: Handle { region.has_same_bytes(before, page) }
-  claim every other: Span {
-    if before.holds(other) and other.start != target.start { region.has_same_buffer(before, other) }
-  } by {
-    spans_are_apart(before, target, other)
-  }
-
-  claim region.has_same_records(before)
+  claim has_written_buffer(before, region, target, picture)
   claim never panics
   claim never allocates
   claim Memory.copy_page never called and Memory.swap_pages never called
@@ -216,8 +231,8 @@ pub fn write_while_reading(
   }
 }
 
-// Whatever is drawn on a protected span, no trace of it is left anywhere after the release. Every
-// position is either all zeros, or has what it had before the drawing.
+// Rule 8: Whatever is drawn on a protected span, no trace of it is left anywhere after the release.
+// Every position is either all zeros, or has what it had before the drawing.
 pub fn draw_and_release(edit region: Region, take span: Span, picture: [u8]) {
   proved require region.holds(span)
   proved require every at in span.start..span.start + span.pages { region.is_protected(at) }
@@ -237,8 +252,8 @@ pub fn draw_and_release(edit region: Region, take span: Span, picture: [u8]) {
   region.release(span)
 }
 
-// Whichever region a protected span is used with, a drawing lands only on positions that are
-// protected there and have no page. Only `release` opens those again, and it wipes them.
+// Rule 8: Whichever region a protected span is used with, a drawing lands only on positions that
+// are protected there and have no page. Only `release` opens those again, and it wipes them.
 pub fn draw_in_any_region(
   edit maker: Region,
   edit region: Region,
@@ -260,231 +275,3 @@ pub fn draw_in_any_region(
 
   maker.release(span)
 }
-
-// A region, with every pin and span that it has given out. Since those can't be copied, forged or
-// dropped, any program that uses them with their own region is some list of calls on a Session.
-pub type Session { region: Region, pins: List<HeldPin> = [], spans: List<Span> = [] }
-  // While a pin is held, its page is where the pin says, and a long-term one is outside the
-  // reserve.
-  claim every held in @pins { @region.position(held.pin.page) == held.pin.position }
-  claim every held in @pins {
-    not (held.is_long_term and @region.layout.reserves(held.pin.position))
-  }
-
-  // The region knows of just those pins, so one that has ended can't block a span.
-  claim every page: Handle {
-    @region.pins(page) == @pins.count(held => held.pin.page == page)
-  }
-
-  // It knows of each span too, which the claims on `step`, `buffer` and `release` depend on.
-  claim every i, span in @spans {
-    @region.holds(span) and every j in 0..i { @spans[j].start != span.start }
-  }
-
-type HeldPin { pin: Pin, is_long_term: Bool }
-
-// A pin is named by its index in the session, and a span by its start. `step_all` takes the
-// session's first few spans, and `put_last` can arrange for those to be any list of them.
-pub type Call =
-  | allocate_movable
-  | allocate_unmovable
-  | free(Handle)
-  | write_page(Handle, List<u8>)
-  | pin(Handle)
-  | pin_long_term(Handle)
-  | unpin(Size)
-  | begin_clearing(Count, Count, Bool)
-  | step(Size, Budget)
-  | write_buffer(Size, List<u8>)
-  | write_while_reading(Size, List<Handle>, List<u8>)
-  | release(Size)
-  | begin_pool(Count, PoolSize, PoolSize, Count, Bool)
-  | step_all(Size, Budget)
-  | put_last(Size)
-
-pub fn Session.new(layout: Layout) -> Session { Session { region: Region.new(layout) } }
-
-// Makes any calls, in any order, and carries on after a refusal.
-pub fn Session.run(edit self, calls: [Call]) {
-  spec before = old @region
-
-  // A page that nobody frees or writes to reads the same bytes.
-  claim every page: Handle {
-    if before.bytes(page) is some(bytes) and not calls.any(call => call.touches(page)) {
-      @region.bytes(page) is some(now) and now == bytes
-    }
-  } by {
-    bytes_are_contents(before, page)
-    bytes_are_contents(@region, page)
-  }
-
-  // An unmovable page stays where it is, outside the reserve, until it's freed.
-  claim every page: Handle {
-    if before.is_unmovable(page) and @region.position(page) is some(at) {
-      before.position(page) == at and not before.layout.reserves(at)
-    }
-  }
-
-  // Until it's released, a span gets no new borrower, none of its borrowers gains a pin, and it
-  // stays protected or not, as it was.
-  claim every span: Span {
-    if before.holds(span) and not calls.has(:release(span.start)) {
-      keeps_span(before, @region, span)
-    }
-  }
-
-  // A buffer that nobody releases or writes to keeps its bytes.
-  claim every span: Span {
-    if before.holds(span)
-        and before.is_clear(span)
-        and not calls.any(call => call.touches_buffer(span.start)) {
-      @region.has_same_buffer(before, span)
-    }
-  }
-
-  // A freed page's handle never reaches another page.
-  claim every page: Handle {
-    if before.has_freed(page) { @region.bytes(page) is none }
-  }
-
-  // Every call ends, and none panics, short of 2^63 allocations or 2^56 pins on one page.
-  claim terminates
-  claim never panics except [
-    page_table.next_serial,
-    video_reserve.one_more_pin,
-    video_reserve.foreign_pin,
-    occupancy.foreign_span,
-    video_reserve.repeated_span,
-  ]
-  claim video_reserve.foreign_pin never called and occupancy.foreign_span never called
-  claim video_reserve.repeated_span never called
-
-  for done, call in calls {
-    // Each claim holds of the calls that have been made so far.
-    invariant @region.layout == before.layout and @region.keeps_freed(before)
-    invariant every page: Handle {
-      if before.has(page) and not calls[..done].any(made => made.touches(page)) {
-        @region.has(page) and @region.has_same_bytes(before, page)
-      }
-    }
-
-    invariant every page: Handle {
-      if before.is_unmovable(page) {
-        @region.has_freed(page)
-          or (@region.is_unmovable(page) and @region.place(page) == before.place(page))
-      }
-    }
-
-    // A span stays held, which lets the next call's claims apply to it.
-    invariant every span: Span {
-      if before.holds(span) and not calls[..done].has(:release(span.start)) {
-        keeps_span(before, @region, span)
-      }
-    }
-
-    // A clear span stays clear, so no page's write can land in it.
-    invariant every span: Span {
-      if before.holds(span)
-          and before.is_clear(span)
-          and not calls[..done].any(made => made.touches_buffer(span.start)) {
-        keeps_span(before, @region, span) and @region.has_same_buffer(before, span)
-      }
-    }
-
-    @perform(call) catch _ {}
-  }
-}
-
-spec fn Call.touches(self, page: Handle) -> Bool {
-  match self {
-    :free(freed) => freed == page
-    :write_page(written, _) => written == page
-    else => false
-  }
-}
-
-spec fn Call.touches_buffer(self, start: Size) -> Bool {
-  match self {
-    :release(released) => released == start
-    :write_buffer(written, _) | :write_while_reading(written, _, _) => written == start
-    else => false
-  }
-}
-
-spec fn keeps_span(before: Region, after: Region, span: Span) -> Bool {
-  after.holds(span)
-    and (every at in span.start..span.start + span.pages {
-      after.is_protected(at) == before.is_protected(at)
-    })
-    and every page: Handle {
-      if after.is_in(span, page) {
-        before.is_in(span, page) and after.pins(page) <= before.pins(page)
-      }
-    }
-}
-
-fn Session.perform(edit self, call: Call) {
-  spec before = old @region
-
-  claim @region.layout == before.layout
-    and @region.keeps_freed(before)
-    and @region.keeps_fixed_pages(before)
-  claim every page: Handle {
-    if before.has(page) {
-      @region.has(page) or (call == :free(page) and @region.has_freed(page))
-    }
-  }
-
-  claim every page: Handle { call.touches(page) or @region.has_same_bytes(before, page) }
-  claim every span: Span {
-    if before.holds(span) and call != :release(span.start) { keeps_span(before, @region, span) }
-  }
-
-  claim every span: Span {
-    if before.holds(span) and before.is_clear(span) and not call.touches_buffer(span.start) {
-      @region.has_same_buffer(before, span)
-    }
-  }
-
-  claim never panics except [
-    page_table.next_serial,
-    video_reserve.one_more_pin,
-    video_reserve.foreign_pin,
-    occupancy.foreign_span,
-    video_reserve.repeated_span,
-  ]
-  claim video_reserve.foreign_pin never called and occupancy.foreign_span never called
-  claim video_reserve.repeated_span never called
-
-  match call {
-    :allocate_movable => _ = @region.allocate_movable()
-    :allocate_unmovable => _ = @region.allocate_unmovable()
-    :free(page) => @region.free(page)
-    :write_page(page, bytes) => write_page(edit @region, page, bytes)
-    :pin(page) => @pins.push(HeldPin { pin: @region.pin(page), is_long_term: false })
-    :pin_long_term(page) =>
-      @pins.push(HeldPin { pin: @region.pin_long_term(page), is_long_term: true })
-    :unpin(index) => if index < @pins.size { @region.unpin(@pins.remove(index).pin) }
-    :begin_clearing(pages, alignment, is_protected) =>
-      @spans.push(@region.begin_clearing(pages, alignment, is_protected))
-    :step(start, budget) => if @find_span(start) is some(index) {
-      _ = @region.step(@spans[index], budget)
-    }
-    :write_buffer(start, bytes) => if @find_span(start) is some(index) {
-      write_buffer(edit @region, @spans[index], bytes)
-    }
-    :write_while_reading(start, pages, bytes) => if @find_span(start) is some(index) {
-      write_while_reading(edit @region, @spans[index], @spans, pages, bytes)
-    }
-    :release(start) => if @find_span(start) is some(index) { @region.release(@spans.remove(index)) }
-    :begin_pool(pages, fewest, most, alignment, is_protected) => if fewest <= most {
-      @spans.append(@region.begin_pool(pages, fewest, most, alignment, is_protected))
-    }
-    :step_all(count, budget) => if count <= @spans.size {
-      _ = @region.step_all(@spans[..count], budget)
-    }
-    :put_last(start) => if @find_span(start) is some(index) { @spans.push(@spans.remove(index)) }
-  }
-}
-
-fn Session.find_span(self, start: Size) -> Size? { @spans.find_where(span => span.start == start) }
