@@ -32,8 +32,6 @@
   there is sent into the reserve. The call is refused if all of those are unmovable or pinned.
 - A page that isn't in a span may have any number of pins, even if it's unmovable. But a long-term
   pin is refused for a borrower that already has a short one.
-- A span is refused unless its borrowers have room, which is then kept for them: the menus are
-  refused a page before playback is.
 - A span stays where it was chosen, even if another place becomes cheaper, or a later span or pool
   would fit if it moved.
 - A pool has as many buffers as it can, even if fewer would have had no pins. If it's refused for

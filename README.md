@@ -1,10 +1,26 @@
 # video_reserve
-A page allocator for a device that needs large contiguous frame buffers during playback, and wants
-that memory for its menus the rest of the time. It lends the reserved part of a region to movable
-pages, which are reached through handles. When playback approaches, it picks the aligned span that's
-cheapest to clear, and moves the borrowers out in steps as small as you like.
+This package is a page allocator for a device such as a television. Playback needs large contiguous
+frame buffers, and the menus want that memory the rest of the time. So the allocator lends it to the
+menus, and takes it back in small steps when a film is about to start.
 
-Add it to your project with `stet add PATH_TO_THIS_FOLDER tv/video_reserve`.
+## The words that it uses
+- A **region** is the block of memory that the allocator manages. It's divided into **pages** of one
+  size, and a page's **position** is its number, counted from the start of the region.
+- The **reserve** is the part of the region that playback can ask for.
+- A **movable** page may be copied to another position, so you reach it through a **handle**, which
+  follows it. An **unmovable** page stays where it is, and is never in the reserve.
+- A **borrower** is a movable page that's in the reserve.
+- A **pin** holds a page at its position, for example while a device reads it. A short pin may hold
+  a borrower, but a **long-term pin** first moves its page out of the reserve.
+- A **span** is a stretch of the reserve that playback holds. It's **clear** once its last borrower
+  has left, and its bytes are then playback's **buffer**. A **protected** span is wiped when it's
+  given back.
+- A **step** moves borrowers out of a span, and its **budget** is the most pages that it may copy.
+- A **pool** is several equal spans that are chosen together.
+
+## Clearing a span for playback
+In your project, run `stet add PATH_TO_THIS_FOLDER tv/video_reserve`. Put this program in
+src/main.stet, and run it with `stet run`.
 
 ```stet
 import tv/video_reserve { Handle, Layout, Region }
@@ -23,6 +39,7 @@ fn main() {
 
   for poster in posters[..300] { region.free(poster) }
 
+  // Playback needs 400 contiguous pages, starting at a multiple of 64.
   span = region.begin_clearing(400, alignment: 64)
   loop {
     progress = region.step(span, budget: 64)
@@ -38,8 +55,22 @@ fn main() {
 }
 ```
 
-[demo/main.stet](demo/main.stet) goes further, with a full memory and a pin in the way. Build it
-with `stet build demo/main.stet -o tmp/demo`, and run `tmp/demo`.
+It prints:
+
+```text
+212 pages to go
+148 pages to go
+84 pages to go
+20 pages to go
+```
+
+`begin_clearing` chooses the span that's cheapest to clear. A span needs a **place** in the reserve,
+beside any others that are held, and it needs **room**, which is a free position elsewhere for each
+of its borrowers. That room is then kept for them, so the menus are refused a page before playback
+is.
+
+[demo/main.stet](demo/main.stet) goes further, with a full memory and a pin in the way. In this
+folder, build it with `stet build demo/main.stet -o tmp/demo`, and run `tmp/demo`.
 
 ## Giving back pins and spans
 A program that could drop a pin or a span doesn't compile. So if a call can fail while you hold one,
@@ -70,6 +101,13 @@ fn main() {
   transfer(edit region, poster, screen) catch refusal { Console.print("{refusal}") }
   region.free(poster)  // This would be refused if the poster were still pinned.
 }
+```
+
+It prints:
+
+```text
+transferring from 0 to 1
+the page has been freed
 ```
 
 A span is given back in the same way, with `release`. You can keep either in your own lists and
@@ -110,12 +148,21 @@ fn main() {
 }
 ```
 
+It prints:
+
+```text
+1 of 4 frames are ready
+2 of 4 frames are ready
+3 of 4 frames are ready
+4 of 4 frames are ready
+```
+
 - **`begin_pool` gives as many buffers as have both a place and room,** from `fewest` to `most`,
   which is at most 64. Together they have the fewest pinned pages, and then the fewest pages. The
   gaps between them stay lent. If `fewest` have no place, it fails with `:no_span`, and otherwise if
   they have no room, with `:short_of(n)`.
 - **A pool is a list of ordinary spans,** in order of position. You can add other spans to it, or
-  give one back early, as in `region.release(pool.remove(2))`.
+  give one back early. Both need `var pool`, as `region.release(pool.remove(2))` does.
 - **`step_all` takes any list of spans that you hold,** and moves all of one's unpinned borrowers
   before it touches the next. Spans with no pinned page go first, and each group goes by fewest
   borrowers and then by lowest start. So the first buffer to be ready needn't be the first in the
@@ -138,6 +185,12 @@ fn main() {
   poster = region.allocate_movable()
   if region.bytes(poster) is some(pixels) { Console.print("the poster starts with {pixels[0]}") }
 }
+```
+
+It prints:
+
+```text
+the poster starts with 0
 ```
 
 - **All that a protected span gives back is zeros,** whether or not you drew on it. If it's released
@@ -177,6 +230,12 @@ fn main() {
 }
 ```
 
+It prints:
+
+```text
+the new frame starts with 20
+```
+
 - **`edit_buffer` returns what your closure does,** or none, without calling it, if the span isn't
   clear. If the closure fails, so does the call, and what it had written stays.
 - **`others.buffer(span)` and `others.bytes(handle)` read as many as you like,** of any size. They
@@ -188,9 +247,11 @@ fn main() {
   buffer, no release wipes the result. `span.is_protected` says which kind you have.
 
 ## The calls
-Positions, sizes, alignments and budgets are all in pages, and positions count from the start of the
-region. So does alignment: the region is on the heap, and a buffer's address needn't be a multiple
-even of the page size. A call that's refused fails with a `Refusal`, and changes nothing.
+`Region.new(layout)` makes a region, or fails with a `BadLayout`. A page has 4,096 bytes, unless the
+layout gives another `page_size`. Every other size, position, alignment and budget is in pages.
+Alignment counts from the start of the region, which is on the heap, so a buffer's address needn't
+be a multiple even of the page size. A call that's refused fails with a `Refusal`, and changes
+nothing.
 
 | Call | What it does | Pages it may copy |
 |-|-|-|
@@ -216,98 +277,105 @@ even of the page size. A call that's refused fails with a `Refusal`, and changes
   moved out, outside any step's budget, so take its position from the new pin.
 - **Memory isn't zeroed** between owners, except by the release of a protected span. A page that
   moves leaves a copy behind that its owner can't wipe, so keep secrets in unmovable pages.
-- **A panic gives nothing back.** If the region outlives one, the pins and spans that were lost in it
-  are held for good.
+- **A panic gives nothing back.** If the region outlives one, the pins and spans that were lost in
+  it are held for good.
 - **Use handles, pins and spans only with the region that made them.** Nothing ties them to it, and
   two regions give out the same ones. A pin or a span that matches none of a region's own makes it
   panic, before it lends or changes any bytes. A span matches only if its `start`, `pages` and
   `is_protected` are all the same. But a pin or a span that matches in everything is taken for the
   region's own, and so is a handle, with no warning.
-- A region has one owner, and no lock.
+- **A number that makes no sense is your mistake, and panics.** That goes for a negative budget, a
+  size or an alignment below 1, and a pool that doesn't have 1 <= `fewest` <= `most` <= 64.
+- **A region has one owner, and no lock.**
 
-## What's proved, and what's tested
-These are proved for every layout. [video_reserve.stet](video_reserve.stet) has the claims on each
-call, in words that [rules.stet](rules.stet) defines, and [proved.stet](proved.stet) has those on
-writes and on any sequence of calls.
+## What's proved
+These hold for every layout, and for protected spans just as for the rest. The heading of
+[proved.stet](proved.stet) says where to find the claims.
 
+### Pages and buffers
 - **Pages keep their contents.** A handle reads the same bytes wherever its page moves, until you
   write to the page or free it. A freed page's handle never reaches another page.
 - **No memory has two owners.** A write to a page or a buffer changes no other page or buffer, and
   no call changes a buffer that's still held. You can have a span's buffer as soon as its last
   borrower has left, and no sooner.
-- **Writing one buffer while you read others changes no other buffer or page, and copies none.** You
-  get just the bytes that `buffer` and `bytes` would give, but never the written buffer as one of
-  the others. That's proved of closures that read any spans and pages, and write any picture. It's
-  the compiler that keeps your own closure to what it's lent.
+- **`edit_buffer` lends just the bytes that `buffer` and `bytes` would,** and copies none. It never
+  lends the written buffer as one of the others. That's proved of closures that read any spans and
+  pages, and write any picture. It's the compiler that keeps your own closure to what it's lent.
+- **A pinned or unmovable page never moves.** An unmovable page is never in the reserve, and nor is
+  a page with a long-term pin.
+- **`pin` moves only its own page, and only out of a span.** It leaves `available()` as it was.
+
+### Choosing and clearing
+- **A span is the cheapest** of those that are aligned, lie in the reserve and overlap none that's
+  held. It has the fewest pinned pages, then the fewest pages, and then the lowest start.
+- **A pool is the best that there is.** It has as many buffers as have a place and room, up to
+  `most`, and it's the cheapest of all pools that large, by the same order. Asking moves no page,
+  and the gaps between the buffers stay lent.
+- **A span gets no new borrowers, and no pin is granted in it,** until it's released. All of it is
+  then available again. So only a pin that was already held when it was chosen can keep it from
+  clearing.
+- **A step moves as many of its spans' unpinned borrowers as its budget allows,** and no other page.
+  All that it reports is true.
+- **A step over several spans readies as many as possible.** It takes them in the order given above,
+  and no other way to spend its budget would ready more.
+
+### Protection
 - **A protected buffer is all zeros once it's released,** whatever was drawn on it. If the span
   wasn't clear yet, its borrowers keep their bytes and the rest of it is wiped. That covers the
-  buffer itself, and not a copy that you made. That the region makes no copy is only tested.
+  buffer itself, and not a copy that you made.
 - **A drawing through a protected span lands only where a release will wipe it,** even if you name
   the wrong region.
-- **Only what you asked to protect is wiped.** Protection lasts from your request to the release,
-  for a span or for each buffer of a pool. A release changes no byte outside its span, and none at
-  all if that isn't protected. Asking for a movable page, a span or a pool changes no byte either.
-- **The reserve can be taken back.** An unmovable page is never in it, and nor is a page with a
-  long-term pin. A pinned or unmovable page never moves.
-- **A span gets no new borrowers, and no pin is granted in it,** until it's released. All of it is
-  then available again.
-- **The span is the cheapest** of those that are aligned, lie in the reserve and overlap none that's
-  held. It has the fewest pinned pages, then the fewest pages, and then the lowest start.
-- **A step moves as many unpinned borrowers as its budget allows,** and no other page. So only a pin
-  that was already held when a span was chosen can keep it from clearing. A step's `copied`,
-  `remaining` and `status` are true.
-- **A pool is the best that there is.** It has as many buffers as have a place and room, up to
-  `most`. Of all pools that large, it has the fewest pinned pages, then the fewest pages, and then
-  the lowest starts. It's refused only if `fewest` buffers have no place or no room. Asking moves no
-  page, and the gaps between the buffers stay lent.
-- **A step over several spans readies as many as possible.** No other way to spend its budget would
-  ready more. It takes them in the order given above, stops only when the budget is spent or no
-  borrower in them can move, and moves no other page. Its `copied`, `remaining`, `ready` and
-  `status` are true.
-- **`pin` moves only its own page, and only out of a span.** It leaves `available()` as it was. It's
-  refused only for a freed page, or one that's already pinned in a span.
-- **No call copies more than the table above says, and only `release` wipes.** That counts the calls
-  of the three functions in [core/memory.stet](core/memory.stet) that copy or wipe. They're proved
-  to change only the right bytes, but not to do it with the least work.
-- **A call is refused only for cause:** too little room, no place for it, a pin, or a freed handle.
-  It then changes nothing. A movable page is refused when `available()` is 0, and never otherwise.
+- **Only what you asked to protect is wiped, and only by `release`.** Protection lasts from your
+  request to the release, for a span or for each buffer of a pool. A release changes no byte outside
+  its span, and none at all if that isn't protected. Asking for a movable page, a span or a pool
+  changes no byte either.
+
+### Refusals, panics and costs
+- **A call is refused only for cause,** and then changes nothing. The causes are too little room, no
+  place, a pin and a freed handle. A movable page is refused when `available()` is 0, and never
+  otherwise. A pool is refused only if `fewest` buffers have no place or no room. `pin` is refused
+  only for a freed page, or one that's already pinned in a span.
 - **A span or a pin has to match the region's records exactly,** or the call panics. That includes a
   span's protection. That the panic comes before any bytes change isn't proved.
 - **Otherwise every call ends and none panics,** short of 2^63 allocations or 2^56 pins on one page.
-- Only `Region.new`, `begin_clearing` and `begin_pool` ask the heap for memory.
+- **No call copies more than the table above says.** That counts the calls of the functions in
+  [core/memory.stet](core/memory.stet) that copy. Those and the one that wipes are proved to change
+  only the right bytes, but not to do it with the least work.
+- **Only `Region.new`, `begin_clearing` and `begin_pool` ask the heap for memory.**
 
-These rules hold for protected spans just as for the rest.
+### Where the proofs stop
+Unless they're about a mix-up, the proofs suppose that each handle, pin and span is used with the
+region that made it. They suppose that your numbers make sense too, which is checked at run time.
+They don't cover what your closure does, or running out of heap, so a layout that's too large for
+the machine panics.
 
-The proofs stop at the region's edge. Unless they're about a mix-up, they suppose that each handle,
-pin and span is used with the region that made it. They don't cover what your closure does, or
-running out of heap, so a layout that's too large for the machine panics. A negative budget, a size
-or an alignment below 1, or a pool that doesn't have 1 <= `fewest` <= `most` <= 64, is checked at
-run time, and panics.
+## What's only tested
+The tests in tests/ check these things.
+- A page gets the position that [NOTES.md](NOTES.md) gives, a span's borrowers leave lowest first,
+  and the right page is sent into the reserve to make room.
+- A call fails with the right `Refusal` or `BadLayout`, and the right n in `:short_of(n)`. For
+  `begin_clearing`, `begin_pool` and `pin`, that's proved.
+- No call copies a protected frame to some other position before it's wiped.
+- The time of one copy doesn't grow with the region. A copy that was made twice would go unnoticed.
+- The default page size is 4,096 bytes, protection is off by default, each failure has its message,
+  and a number that makes no sense panics.
 
-These are only tested:
-- Which free position a page gets, which of a span's borrowers leaves first, and which page is sent
-  into the reserve to make room.
-- Which `Refusal` or `BadLayout` a call fails with, and the n in `:short_of(n)`. For
-  `begin_clearing`, `begin_pool` and `pin`, these are proved.
-- That the time of one copy doesn't grow with the region. A copy that was made twice would go
-  unnoticed.
-- That choosing 16 frames of 4K in a reserve of 512 MiB takes less than 16 ms, which
-  [deadlines/pool.stet](deadlines/pool.stet) checks at nine alignments, from 1 up.
-- That wiping and releasing a 4K frame takes less than 16 ms and adds no resident memory, whichever
-  bytes were drawn. [deadlines/wipe.stet](deadlines/wipe.stet) checks 27 drawings, with and
-  without huge pages, while two other cores are busy.
-- That reaching two 4K frames by `edit_buffer` takes less than 1 ms, which
-  [deadlines/reference.stet](deadlines/reference.stet) checks.
-- That no call copies a protected frame to some other position before it's wiped.
-- The default page size, that protection is off by default, and some of the failures' messages.
-- That the compiler refuses to copy or forge a pin, a span or a region, or to drop a pin, a span or
-  a pool. The proof about sequences of calls relies on that, and [test/misuse.sh](test/misuse.sh)
-  checks it. That also tries to change or keep what `edit_buffer` lends.
-- That the examples above run, which [test/readme.sh](test/readme.sh) checks.
-
-The tests also compare random sessions with a plain version of the allocator, watch others for harm
-to any page or buffer, and try spans as long as real frames. On small reserves, they try every other
+They also compare random sessions with a plain version of the allocator, watch others for harm to
+any page or buffer, and try spans as long as real frames. On small reserves, they try every other
 placement of a pool, and every other way to spend a budget.
+
+The scripts in test/ check the rest.
+- Choosing 16 frames of 4K in a reserve of 512 MiB takes less than 16 ms.
+  [deadlines/pool.stet](deadlines/pool.stet) tries nine alignments, from 1 up.
+- Wiping and releasing a 4K frame takes less than 16 ms and adds no resident memory, whichever bytes
+  were drawn. [deadlines/wipe.stet](deadlines/wipe.stet) tries 27 drawings, with and without huge
+  pages, while two other cores are busy.
+- Reaching two 4K frames by `edit_buffer` takes less than 1 ms, in
+  [deadlines/reference.stet](deadlines/reference.stet).
+- The compiler refuses to copy or forge a pin, a span or a region, or to drop a pin, a span or a
+  pool. The proof about sequences of calls relies on that. [test/misuse.sh](test/misuse.sh) tries
+  those, and also tries to change or keep what `edit_buffer` lends.
+- The examples above run, and print what's shown.
 
 ## Speed
 [bench/main.stet](bench/main.stet) uses a region of 2 GiB with a reserve of 512 MiB. These times are
@@ -337,3 +405,22 @@ if to 1 MiB. It does that work before it refuses for lack of room, too.
 
 `step_all` looks through its list once for each span that it touches, whatever their sizes. That
 only shows with hundreds of tiny spans: emptying 256 of 1,024 one-page spans took 9 ms.
+
+## The files
+To check a change, run `stet prove --thorough`, and then `stet test --thorough --scripts`.
+
+| Where | What it holds |
+|-|-|
+| [video_reserve.stet](video_reserve.stet) | This is the module that you import. It has the types, and the claims that every call keeps. |
+| [calls/](calls) | These are its parts, one for each job. Each call has its own claims at its top. |
+| [core/](core) | These private modules keep the bytes and the records, and search for spans and pools. |
+| [rules.stet](rules.stet) | This defines the words that the claims use. It makes no claim, and isn't compiled. |
+| [proved.stet](proved.stet) | This has the claims on what a caller can do with a single call, such as writing to a buffer. |
+| [proved_sequences.stet](proved_sequences.stet) | This has the claims on any sequence of calls. |
+| [proofs/](proofs) and [core/proofs/](core/proofs) | These are lemmas, which only help the prover. `stet prove` saves its long searches in proofs/found/. |
+| [tests/](tests) | These are the tests that are written in Stet. A few more are beside their modules in core/ and demo/. |
+| [test/](test) | These are shell scripts, for the checks that need the compiler or a built program. |
+| [deadlines/](deadlines) | These are the timed programs that test/deadlines.sh runs. Each fails if a call is too slow. |
+| [bench/](bench) | This is the benchmark, which only prints times, and the television that it shares with deadlines/. |
+| [demo/](demo) | This is a longer example. |
+| [SPEC.md](SPEC.md) and [NOTES.md](NOTES.md) | These are the owner's brief, and the rules that the package has to keep. |

@@ -1,32 +1,21 @@
 #!/bin/sh
-# Runs the examples in README.md, as they're written there. This runs in the package's folder.
+# Runs the examples in README.md, as they're written there, and expects each to print what's shown
+# below it. This runs in the package's folder.
 set -eu
 
 mkdir -p tmp
 program=tmp/readme.stet
 trap 'rm -f "$program"' EXIT
 
-# Expects the example with the given number to succeed, and to print the given lines.
-prints() {
-  awk -v wanted="$1" '/^```/ { inside = $0 == "```stet" && ++seen == wanted; next } inside' README.md |
-    sed 's|^import tv/|import |' > "$program"
-  printed=$(stet run "$program")
-  [ "$printed" = "$2" ] || { echo "example $1 printed: $printed"; exit 1; }
+# Prints the block of the given language that has the given number.
+block() {
+  awk -v fence='```'"$1" -v wanted="$2" \
+    '/^```/ { inside = $0 == fence && ++seen == wanted; next } inside' README.md
 }
 
-prints 1 '212 pages to go
-148 pages to go
-84 pages to go
-20 pages to go'
-
-prints 2 'transferring from 0 to 1
-the page has been freed'
-
-prints 3 '1 of 4 frames are ready
-2 of 4 frames are ready
-3 of 4 frames are ready
-4 of 4 frames are ready'
-
-prints 4 'the poster starts with 0'
-
-prints 5 'the new frame starts with 20'
+examples=$(grep -c '^```stet$' README.md)
+for number in $(seq "$examples"); do
+  block stet "$number" | sed 's|^import tv/|import |' > "$program"
+  printed=$(stet run "$program")
+  [ "$printed" = "$(block text "$number")" ] || { echo "example $number printed: $printed"; exit 1; }
+done
