@@ -10,11 +10,8 @@ import ./span_search { Candidate, Cost, Count }
 // the pages that are still in it.
 pub data ClosedSpan { start: Size, pages: Size, is_protected: Bool, borrowers: Size }
 
-pub fn ClosedSpan.end(self) -> Int {
-  claim result == @start + @pages
-
-  @start + @pages
-}
+// The definitions in proofs/occupancy.stet spell this out, so that one slip can't change both.
+pub fn ClosedSpan.end(self) -> Int { @start + @pages }
 
 // A position is just one of free, loose and fixed, but an empty one in a closed span is none of
 // them. Pages only ever go to free positions, which is what keeps new borrowers out of those spans.
